@@ -1,0 +1,28 @@
+// The mean and variance of a stream of numbers, in constant memory.
+
+// This uses Welford's update. Sums of values and of their squares would lose the variance to
+// rounding when it's small beside the mean.
+pub type Moments {
+  pub readonly count: Int = 0,
+  pub readonly mean: F64 = 0.0,
+  squared_deviations: F64 = 0.0,
+} where count >= 0
+
+pub fn Moments.new() -> Moments { Moments {} }
+
+pub fn Moments.add(edit self, value: F64) {
+  claim @count == old @count + 1
+
+  @count += 1
+  deviation = value - @mean
+  @mean += deviation / F64(@count)
+  @squared_deviations += deviation * (value - @mean)
+}
+
+// The unbiased sample variance. Fewer than two values put no bound on it.
+pub fn Moments.variance(self) -> F64 {
+  if @count < 2 { F64.infinity() } else { @squared_deviations / F64(@count - 1) }
+}
+
+// This is false once a value was infinite or NaN, or so far from the others that its square was.
+pub fn Moments.is_finite(self) -> Bool { @mean.is_finite() and @squared_deviations.is_finite() }

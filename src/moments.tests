@@ -1,0 +1,33 @@
+fn moments_of(values: [F64]) -> Moments {
+  var moments = Moments.new()
+  for value in values { moments.add(value) }
+  moments
+}
+
+test "it agrees with the two-pass formulas" (first: i16, second: i16, rest: List<i16>) {
+  values = [F64(first), F64(second)].list() + rest.map(n => F64(n))
+  var total = 0.0, squares = 0.0
+  for value in values { total += value }
+  mean = total / F64(values.size)
+  for value in values { squares += (value - mean) * (value - mean) }
+
+  moments = moments_of(values)
+  expect moments.count == values.size
+  expect moments.mean.is_near(mean, 1e-9)
+  expect moments.variance().is_near(squares / F64(values.size - 1), 1e-9 + squares * 1e-12)
+}
+
+test "a small variance survives a large mean" {
+  expect moments_of([1e12 + 1.0, 1e12 + 2.0, 1e12 + 3.0]).variance() == 1.0
+}
+
+test "one value isn't taken for a certainty" {
+  expect moments_of([3.0]).variance() == F64.infinity()
+}
+
+test "a value that can't be averaged is noticed, wherever it comes" {
+  var values = [1.0, 2.0, 3.0]
+  expect moments_of(values).is_finite()
+  values[each(0..3)] = each(F64.nan(), F64.infinity(), -F64.infinity(), 1e200)
+  expect not moments_of(values).is_finite()
+}

@@ -1,0 +1,52 @@
+import random
+
+// Hands out the numbers in order.
+fn next_of(edit numbers: List<F64>) -> F64 { numbers.remove(0) }
+
+// With dX = t dt + X dW and steps of 4, a draw of z is a dW of 2z.
+test "a single path matches one worked by hand" {
+  var draws: List<F64> = [1.0, -0.25]
+  end = single([1.0], 8.0, 2, (t, _) => [t], (_, x) => [x], () => next_of(edit draws))
+  expect end == [3.0 + 4.0 * 4.0 + 3.0 * -0.5]
+  expect draws.is_empty()
+}
+
+test "a pair matches one worked by hand" {
+  var draws: List<F64> = [1.0, -0.25]
+  ends = pair([1.0], 8.0, 1, (t, _) => [t], (_, x) => [x], () => next_of(edit draws))
+  expect ends == Pair { fine: [17.5], coarse: [1.0 + (2.0 - 0.5)] }
+  expect draws.is_empty()
+}
+
+test "each row of the noise belongs to a component, and each column to a source" {
+  var draws: List<F64> = [1.0, 10.0, 100.0]
+  strengths = [[1.0, 2.0, 3.0], [4.0, 5.0, 6.0]]
+  end = single([0.0, 0.0], 1.0, 1, (_, x) => x, (_, _) => strengths, () => next_of(edit draws))
+  expect end == [321.0, 654.0]
+}
+
+fn swirl(time: F64, x: [F64; 2]) -> [F64; 2] { [x[1] + time, -x[0].sin()] }
+fn shake(time: F64, x: [F64; 2]) -> Matrix<2, 2> { [[x[1].cos(), 0.3], [time, 0.2 * x[0]]] }
+
+test "a pair is two single paths, the coarse one with the noise summed in pairs" (seed: u32) {
+  steps = each(1, 3, 16)
+  var rng = random.new(seed)
+  draws = List.filled_by(4 * steps, _ => rng.normal())
+
+  // Two fine steps draw four numbers, for the sources 0, 1, 0 and 1.
+  var coarse_draws = List<F64>()
+  for four in draws.chunks(4) {
+    coarse_draws.push((four[0] + four[2]) / 2.0.sqrt())
+    coarse_draws.push((four[1] + four[3]) / 2.0.sqrt())
+  }
+
+  var pair_draws = copy draws, fine_draws = copy draws
+  start = [1.0, -1.0]
+  ends = pair(start, 1.5, steps, swirl, shake, () => next_of(edit pair_draws))
+  fine = single(start, 1.5, 2 * steps, swirl, shake, () => next_of(edit fine_draws))
+  coarse = single(start, 1.5, steps, swirl, shake, () => next_of(edit coarse_draws))
+  expect pair_draws.is_empty()
+  for i in 0..2 {
+    expect ends.fine[i].is_near(fine[i], 1e-11) and ends.coarse[i].is_near(coarse[i], 1e-11)
+  }
+}

@@ -1,0 +1,99 @@
+// The levels of a run, their samples, and the budget that pays for them.
+
+import ./moments { Moments }
+
+pub type Steps = Int where it >= 1
+
+// What one sample of a level simulates: a single path of so many steps, or a coarse path of so many
+// paired with a fine one of twice as many.
+pub type Grid = single(Steps) | pair(Steps)
+
+pub fn Grid.fine_steps(self) -> Steps {
+  match self {
+    :single(steps) => steps
+    :pair(coarse_steps) => 2 * coarse_steps
+  }
+}
+
+// The steps in one sample, coarse and fine together.
+pub fn Grid.cost(self) -> Steps {
+  match self {
+    :single(steps) => steps
+    :pair(coarse_steps) => 3 * coarse_steps
+  }
+}
+
+// One level's samples, and the steps that each of them costs.
+pub type Rung { pub readonly grid: Grid, pub readonly cost: Steps, pub readonly moments: Moments }
+  claim @cost == @grid.cost()
+
+fn Rung.new(grid: Grid) -> Rung { Rung { grid, cost: grid.cost(), moments: Moments.new() } }
+
+pub type Ladder {
+  pub readonly budget: Int,
+  pub readonly steps: Int = 0,
+  pub readonly rungs: List<Rung>,
+} where rungs.size >= 1
+  claim 0 <= @steps <= @budget
+  claim @steps == @rungs.sum(rung => rung.moments.count * rung.cost)
+
+  // Each level corrects the one before it, so their means add up to that of the finest path.
+  claim @rungs[0].grid is :single(_)
+  claim every i in 1..@rungs.size {
+    @rungs[i].grid is :pair(coarse_steps) and coarse_steps == @rungs[i - 1].grid.fine_steps()
+  }
+
+// A sample was infinite or NaN, or so large that its level's variance was.
+pub data NotFinite { level: Int }
+
+pub NotFinite is Shown {
+  fn text(self) -> Text {
+    "a sample at level {@level} isn't finite, or is too large to square"
+  }
+}
+
+pub fn Ladder.new(coarsest_steps: Steps, budget: Int) -> Ladder {
+  require budget >= 0
+
+  Ladder { budget, rungs: [Rung.new(:single(coarsest_steps))] }
+}
+
+pub fn Ladder.steps_left(self) -> Int { @budget - @steps }
+
+pub fn Ladder.add_level(edit self) {
+  finest = @rungs[@rungs.size - 1].grid
+  @rungs.push(Rung.new(:pair(finest.fine_steps())))
+}
+
+// Adds `wanted` samples to a level, or as many as the budget has room for.
+pub fn Ladder.sample(edit self, level: Int, wanted: Int, simulate: fn(Grid) -> F64) {
+  require 0 <= level < @rungs.size, wanted >= 0
+
+  // How many samples are kept doesn't depend on their values.
+  spec rung = old @rungs[level]
+
+  claim if succeeds {
+    @rungs[level].moments.count == rung.moments.count + min(wanted, old @steps_left() / rung.cost)
+  }
+
+  Rung { grid, cost, moments } = @rungs[level]
+  count = min(wanted, @steps_left() / cost)
+  grown = with_samples(moments, count, () => simulate(grid)) else fail NotFinite { level }
+  @rungs[level].moments = grown
+  @steps += count * cost
+}
+
+// Returns none at the first sample that can't be averaged. Going on without it would bias the mean.
+fn with_samples(moments: Moments, count: Int, draw: fn() -> F64) -> Moments? {
+  require count >= 0
+
+  claim if result is some(grown) { grown.count == moments.count + count }
+
+  var so_far = moments
+  for _ in 0..count {
+    so_far.add(draw())
+    if not so_far.is_finite() { return none }
+  }
+
+  so_far
+}

@@ -1,0 +1,77 @@
+// Works out the estimate and its two errors from the samples so far.
+
+import ./ladder { Ladder, Rung, Steps }
+
+// Bias is taken to shrink as the step size to this power. For Euler's method that's 1 at best, and
+// assuming more would understate the bias.
+pub type WeakOrder = F64 where 0.0 < it <= 1.0
+
+// A row of the table of levels. A sample of level 0 is a path's outcome. A sample of any other
+// level is a correction: a fine path's outcome minus its coarse partner's.
+pub data Level {
+  steps_per_path: Steps,    // For a pair, this is the fine path.
+  steps_per_sample: Steps,  // For a pair, this is both paths.
+  samples: Int,
+  mean: F64,
+  variance: F64,  // This is of one sample, and not of the mean.
+}
+
+pub data Report {
+  estimate: F64,
+  sampling_error: F64,  // The estimate's standard deviation.
+  bias: F64,            // The estimated size of the error that the finest level's steps leave.
+  steps: Int,           // All the steps that were taken, coarse and fine.
+  levels: List<Level>,  // The coarsest comes first.
+}
+
+pub fn summarize(ladder: Ladder, weak_order: WeakOrder) -> Report {
+  require ladder.rungs.size >= 3
+
+  claim result.steps == ladder.steps
+  claim result.steps == result.levels.sum(level => level.samples * level.steps_per_sample)
+
+  levels = ladder.rungs.map(level_of)
+  Report {
+    estimate: levels.sum(level => level.mean),
+    sampling_error: sampling_error(levels),
+    bias: bias(levels, weak_order),
+    steps: ladder.steps,
+    levels,
+  }
+}
+
+// The estimated root mean square error, which is what a tolerance limits.
+pub fn Report.total_error(self) -> F64 { @sampling_error.hypot(@bias) }
+
+fn level_of(rung: Rung) -> Level {
+  Level {
+    steps_per_path: rung.grid.fine_steps(),
+    steps_per_sample: rung.cost,
+    samples: rung.moments.count,
+    mean: rung.moments.mean,
+    variance: rung.moments.variance(),
+  }
+}
+
+// The levels are independent, so the variances of their means add up.
+fn sampling_error(levels: [Level]) -> F64 {
+  var error = 0.0
+  for level in levels {
+    error = error.hypot((level.variance / F64(level.samples)).sqrt())
+  }
+
+  error
+}
+
+// The bias is the sum of all the corrections that weren't made, which form a geometric series. One
+// correction can be near zero by chance, so the last two each give a figure, and the larger is
+// used.
+fn bias(levels: [Level], weak_order: WeakOrder) -> F64 {
+  require levels.size >= 3
+
+  // This is 2^weak_order - 1, in a form that never rounds to zero.
+  growth = (weak_order * 2.0.ln()).expm1()
+  last = levels[levels.size - 1].mean.abs()
+  previous = levels[levels.size - 2].mean.abs()
+  max(last, previous / (1.0 + growth)) / growth
+}

@@ -1,0 +1,43 @@
+// Makes a ladder with two samples at each level.
+fn ladder_of(samples: [[F64; 2]]) -> Ladder {
+  var ladder = Ladder.new(1, 1000)
+  for level, two in samples {
+    if level > 0 { ladder.add_level() }
+    for value in two { ladder.sample(level, 1, _ => value) }
+  }
+
+  ladder
+}
+
+test "a report matches one worked by hand" {
+  report = summarize(ladder_of([[-2.0, 22.0], [-3.0, 5.0], [-5.0, 1.0]]), 1.0)
+  expect report.levels == [
+    Level { steps_per_path: 1, steps_per_sample: 1, samples: 2, mean: 10.0, variance: 288.0 },
+    Level { steps_per_path: 2, steps_per_sample: 3, samples: 2, mean: 1.0, variance: 32.0 },
+    Level { steps_per_path: 4, steps_per_sample: 6, samples: 2, mean: -2.0, variance: 18.0 },
+  ]
+
+  expect report.estimate == 9.0 and report.steps == 20
+  expect report.sampling_error.is_near(13.0, 1e-12)
+  expect report.bias.is_near(2.0, 1e-12)
+  expect report.total_error().is_near(173.0.sqrt(), 1e-12)
+}
+
+test "the bias is exact when the error is a power of the step size" {
+  order = each(1.0, 0.5, 0.25)
+  sign = each(1.0, -1.0)
+  errors = List.filled_by(5, level => sign * 0.5.powi(level).pow(order))
+  means = List.filled_by(5, level => errors[level] - (errors.get(level - 1) else 0.0))
+  report = summarize(ladder_of(means.map(mean => [mean, mean])), order)
+  expect report.bias.is_near(errors[4].abs(), 1e-12)
+}
+
+test "a last correction of zero doesn't hide the bias" {
+  report = summarize(ladder_of([[9.0, 9.0], [-4.0, -4.0], [0.0, 0.0]]), 1.0)
+  expect report.bias.is_near(2.0, 1e-12)
+}
+
+test "no corrections mean no bias, at any order" {
+  report = summarize(ladder_of([[9.0, 9.0], [0.0, 0.0], [0.0, 0.0]]), each(1.0, 5e-324))
+  expect report.bias == 0.0
+}

@@ -1,0 +1,66 @@
+// Takes a run from its pilot samples to its report.
+
+import ./ladder { Grid, Ladder }
+import ./plan { Goal, next_move }
+import ./report { Report, summarize }
+
+// A run starts with level 0 and the two corrections that it takes to estimate the bias.
+const first_levels = 3
+
+// One sample of each of those levels costs this many times the coarsest path's steps.
+const first_levels_cost = 1 + 3 + 6
+
+// The budget can't pay for the pilot samples, so nothing was simulated.
+pub data BudgetTooSmall {}
+
+pub BudgetTooSmall is Shown {
+  fn text(self) -> Text {
+    "the budget must be at least {first_levels_cost} * coarsest_steps * pilot_samples"
+  }
+}
+
+// The budget ran out before the tolerance was met. The report has every sample that was taken.
+pub data OutOfBudget { report: Report }
+
+pub OutOfBudget is Shown {
+  fn text(self) -> Text {
+    "the budget ran out after {@report.steps} steps, with an error of {@report.total_error()}"
+  }
+}
+
+// Each call of `simulate` returns a new sample of the level that has that grid.
+pub fn to_goal(goal: Goal, simulate: fn(Grid) -> F64) -> Report {
+  claim if succeeds {
+    result.sampling_error <= goal.share() and result.bias <= goal.share()
+  }
+
+  claim if succeeds { result.steps <= goal.budget }
+  claim if fails OutOfBudget { report } { report.steps <= goal.budget }
+  claim before Ladder.add_level(ladder) {
+    ladder.rungs.size < 3 or summarize(ladder, goal.weak_order).bias > goal.share()
+  }
+
+  var ladder = pilot(goal, simulate)
+  loop {
+    report = summarize(ladder, goal.weak_order)
+    match next_move(report, goal) {
+      :sample(counts) => for level, count in counts { ladder.sample(level, count, simulate) }
+      :add_level(count) => {
+        ladder.add_level()
+        ladder.sample(ladder.rungs.size - 1, count, simulate)
+      }
+      :finish => return report
+      :give_up => fail OutOfBudget { report }
+    }
+  }
+}
+
+fn pilot(goal: Goal, simulate: fn(Grid) -> F64) -> Ladder {
+  room = goal.budget / first_levels_cost / goal.coarsest_steps
+  if room < goal.pilot_samples { fail BudgetTooSmall {} }
+
+  var ladder = Ladder.new(goal.coarsest_steps, goal.budget)
+  for _ in 1..first_levels { ladder.add_level() }
+  for level in 0..first_levels { ladder.sample(level, goal.pilot_samples, simulate) }
+  ladder
+}

@@ -1,0 +1,72 @@
+import random
+
+// Samples a made-up process, whose paths of n steps have a mean outcome of `bias / n`.
+fn sample_of(grid: Grid, bias: F64, spread: F64, edit rng: random.Rng) -> F64 {
+  match grid {
+    :single(steps) => bias / F64(steps) + spread * rng.normal()
+    :pair(steps) => (-bias / 2.0 + spread * rng.normal()) / F64(steps)
+  }
+}
+
+test "levels are added until the bias is within its share, and no further" {
+  (tolerance, finest) = each((1.0, 16), (0.089, 16), (0.088, 32), (0.01, 256))
+  var rng = random.new(1)
+  report =
+    to_goal(Goal { tolerance, budget: 1_000_000 }, grid => sample_of(grid, 1.0, 0.0, edit rng))
+  expect report.levels.last()?.steps_per_path == finest
+  expect report.estimate == 1.0 / F64(finest)
+}
+
+test "the budget has to cover the pilot" {
+  expect to_goal(Goal { tolerance: 1.0, budget: 40_000 }, _ => 0.0).steps == 40_000
+
+  most = Int.max_value()
+  goal = each(
+    Goal { tolerance: 1.0, budget: 39_999 },
+    Goal { tolerance: 1.0, budget: most, coarsest_steps: most, pilot_samples: most },
+  )
+
+  expect to_goal(goal, _ => panic("nothing should be simulated")) fails BudgetTooSmall {}
+}
+
+test "a budget that runs out was spent on both errors" {
+  var rng = random.new(each(0..3))
+  goal = Goal { tolerance: 1e-150, budget: 1_000_000, pilot_samples: 20 }
+  expect to_goal(goal, grid => sample_of(grid, 1.0, 1.0, edit rng)) fails OutOfBudget { report }
+    and 950_000 < report.steps <= 1_000_000
+    and report.sampling_error < 0.005
+    and report.bias < 0.005
+}
+
+type Small = Int where 1 <= it <= 8
+
+test "a run keeps the rules, however it ends" (
+  seed: u32,
+  spare: u16,
+  coarsest_steps: Small,
+  pilot_size: Small,
+  precision: u8,
+  bias: i8,
+  spread: u8,
+) {
+  pilot_samples = pilot_size + 1
+  budget = 10 * coarsest_steps * pilot_samples + spare
+  goal = Goal { tolerance: 50.0 / (1.0 + F64(precision)), budget, coarsest_steps, pilot_samples }
+  var rng = random.new(seed), seen = Map<Int, List<F64>>(), is_met = true
+  report = to_goal(goal, grid => {
+    value = sample_of(grid, F64(bias), F64(spread), edit rng)
+    seen.get_or_insert(grid.fine_steps(), []).push(value)
+    value
+  }) catch OutOfBudget(failure) {
+    is_met = false
+    failure.report
+  }
+
+  expect report.steps <= budget
+  expect is_met == (max(report.sampling_error, report.bias) <= goal.tolerance / 2.0.sqrt())
+  expect report.levels.map(level => Int(level.steps_per_path)) == seen.keys()
+  for i, values in seen.values() {
+    expect report.levels[i].samples == values.size
+    expect report.levels[i].mean.is_near(values.sum() / F64(values.size), 1e-9)
+  }
+}

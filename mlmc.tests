@@ -1,0 +1,96 @@
+import random
+
+// A call option on a share that follows Black and Scholes's model. Their formula gives 10.4506.
+fn call_price(goal: Goal, seed: Int, edit steps: Int) -> Report {
+  var rng = random.new(seed)
+  estimate(
+    start: 100.0,
+    duration: 1.0,
+    drift: (_, price) => {
+      steps += 1
+      0.05 * price
+    },
+    noise: (_, price) => 0.2 * price,
+    outcome: price => (-0.05).exp() * max(price - 100.0, 0.0),
+    goal: goal,
+    normal: () => rng.normal(),
+  )
+}
+
+test "it prices an option with many coarse paths and few fine ones" {
+  var steps = 0
+  price = call_price(Goal { tolerance: 0.1, budget: 10_000_000 }, 1, edit steps)
+  expect price.estimate.is_near(10.4506, 0.2) and price.total_error() <= 0.1
+  expect price.levels[0].samples > 10 * price.levels[1].samples
+  expect price.steps == steps
+}
+
+test "the same random numbers give the same report" {
+  var steps = 0
+  goal = Goal { tolerance: 0.3, budget: 10_000_000 }
+  first = call_price(goal, 7, edit steps)
+  expect call_price(goal, 7, edit steps) == first
+  expect call_price(goal, 8, edit steps) != first
+}
+
+test "the steps that are really taken fit the budget" (seed: u32, spare: u16) {
+  var steps = 0
+  goal = Goal { tolerance: 1e-6, budget: 2000 + Int(spare), pilot_samples: 50 }
+  expect call_price(goal, seed, edit steps) fails OutOfBudget(failure)
+    and failure.report.steps == steps
+
+  expect steps <= goal.budget
+}
+
+test "a path that blows up fails the run, even if the outcome would hide it" {
+  goal = Goal { tolerance: 0.1, budget: 1_000_000 }
+  expect estimate(
+    10.0,
+    1.0,
+    (_, x) => -x * x * x,
+    (_, _) => 0.0,
+    _ => 1.0,
+    goal,
+    () => 0.0,
+  ) fails NotFinite { level: 1 }
+}
+
+test "a number that isn't finite fails the run, wherever it comes from" {
+  var inputs = [1.0; 5]
+  inputs[each(0..5)] = each(F64.nan(), F64.infinity())
+  [start, drift, noise, outcome, normal] = inputs
+  goal = Goal { tolerance: 0.1, budget: 1_000_000 }
+  expect estimate(
+    start,
+    1.0,
+    (_, _) => drift,
+    (_, _) => noise,
+    _ => outcome,
+    goal,
+    () => normal,
+  ) fails NotFinite { level: 0 }
+}
+
+test "in no time, nothing moves" {
+  goal = Goal { tolerance: 1e-150, budget: Int.max_value() }
+  still = estimate(3.0, 0.0, (_, x) => x, (_, x) => x, x => x * x, goal, () => 1.0)
+  expect still.estimate == 9.0 and still.total_error() == 0.0
+}
+
+test "variables that share a source of noise are correlated" {
+  var rng = random.new(1)
+  covariance = estimate_system(
+    start: [0.0, 0.0],
+    duration: 2.0,
+    drift: (_, _) => [0.0, 0.0],
+    noise: (_, _) => [[1.0, 0.0], [0.6, 0.8]],
+    outcome: [x, y] => x * y,
+    goal: Goal { tolerance: 0.03, budget: 10_000_000 },
+    normal: () => rng.normal(),
+  )
+
+  expect covariance.estimate.is_near(1.2, 0.06)
+
+  // Euler's method is exact here, so paths that share their noise end in the same place.
+  expect covariance.levels[1..].all(level => level.variance < 1e-25)
+}

@@ -1,5 +1,6 @@
 // Works out the estimate and its two errors from the samples so far.
 
+import unicode
 import ./ladder { Ladder, Rung, Steps }
 
 // Bias is taken to shrink as the step size to this power. For Euler's method that's 1 at best, and
@@ -74,4 +75,48 @@ fn bias(levels: [Level], weak_order: WeakOrder) -> F64 {
   last = levels[levels.size - 1].mean.abs()
   previous = levels[levels.size - 2].mean.abs()
   max(last, previous / (1.0 + growth)) / growth
+}
+
+pub Report is Shown {
+  fn text(self) -> Text {
+    figures: List<List<Text>> = [
+      ["estimate", "{@estimate}"],
+      ["sampling error", scientific(@sampling_error)],
+      ["bias", scientific(@bias)],
+      ["steps", @steps.with_commas()],
+    ]
+
+    "{unicode.format_table(figures, [])}\n{table_of(@levels).trim_end()}"
+  }
+}
+
+fn table_of(levels: [Level]) -> Text {
+  var rows: List<List<Text>> = [["level", "steps/path", "samples", "mean", "variance", "steps"]]
+  for index, level in levels {
+    rows.push([
+      "{index}",
+      level.steps_per_path.with_commas(),
+      level.samples.with_commas(),
+      scientific(level.mean),
+      scientific(level.variance),
+      (level.samples * level.steps_per_sample).with_commas(),
+    ])
+  }
+
+  unicode.format_table(rows, [unicode.Align.right; 6])
+}
+
+// Writes four significant digits, as in 1.250e-03, so that a column of any sizes lines up.
+fn scientific(number: F64) -> Text {
+  (digits, exponent) = number.abs().decimal_digits() else return "{number}"
+  places = "{digits}".size - 1
+  rounded = F64.from_decimal(digits, -places).to_fixed(3)
+  (mantissa, power) = if rounded == "10.000" {
+    ("1.000", exponent + places + 1)
+  } else {
+    (rounded[..], exponent + places)
+  }
+
+  sign = if number < 0.0 { "-" } else { "" }
+  "{sign}{mantissa}e{if power < 0 { "-" } else { "+" }}{power.abs().zero_pad(2)}"
 }

@@ -41,3 +41,28 @@ test "no corrections mean no bias, at any order" {
   report = summarize(ladder_of([[9.0, 9.0], [0.0, 0.0], [0.0, 0.0]]), each(1.0, 5e-324))
   expect report.bias == 0.0
 }
+
+test "a report prints as its figures and a table" {
+  report = summarize(ladder_of([[-2.0, 22.0], [-3.0, 5.0], [-5.0, 1.0]]), 1.0)
+  expect "{report}" == """
+    estimate        9
+    sampling error  1.300e+01
+    bias            2.000e+00
+    steps           20
+
+    level  steps/path  samples        mean   variance  steps
+        0           1        2   1.000e+01  2.880e+02      2
+        1           2        2   1.000e+00  3.200e+01      6
+        2           4        2  -2.000e+00  1.800e+01     12
+    """
+}
+
+test scientific {
+  0.0             => "0.000e+00"
+  -0.00125        => "-1.250e-03"
+  12346.0         => "1.235e+04"
+  0.99996         => "1.000e+00"
+  5e-324          => "5.000e-324"
+  F64.max_value() => "1.798e+308"
+  F64.infinity()  => "Infinity"
+}

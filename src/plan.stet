@@ -5,7 +5,7 @@
 // coarse.
 
 import ./ladder { Steps }
-import ./report { Level, Report, WeakOrder }
+import ./report { Level, Report, WeakOrder, correction_per_bias }
 
 // Below this, a variance that mattered could underflow to zero, and pass for certainty.
 pub type Tolerance = F64 where 1e-150 <= it <= F64.max_value()
@@ -43,6 +43,14 @@ const aim = 0.98
 // have missed a rare event. So each level gets at least this much of an even split of the work.
 const least_effort = 0.25
 
+// From one correction to the next, the cost doubles and the variance falls to a quarter at best, so
+// the best count of samples falls by √8 at most. A steeper fall is put down to a missed event too.
+const steepest_fall = 8.0.sqrt()
+
+// The bias is read from the finest level, so noise there stops a run early or refines it for
+// nothing. That noise is held to this fraction of the sampling error.
+const bias_noise = 1.0 / 3.0
+
 pub fn next_move(report: Report, goal: Goal) -> Move {
   require report.levels.size >= 1, 0 <= report.steps <= goal.budget
 
@@ -59,9 +67,9 @@ pub fn next_move(report: Report, goal: Goal) -> Move {
     return :add_level(count)
   }
 
-  // The variances are only estimates, so they're measured again each time the work has doubled.
+  // The variances are only estimates, so a round does about as much as all those before it.
   target = max(aim * share, report.sampling_error / 2.0.sqrt())
-  counts = extra_samples(report.levels, target, steps_left)
+  counts = extra_samples(report.levels, target, goal.weak_order, steps_left)
   if counts.any(count => count > 0) { :sample(counts) } else { :give_up }
 }
 
@@ -73,15 +81,21 @@ fn first_samples(report: Report, pilot_samples: PilotSamples, steps_left: Int) -
   if room < pilot_samples { return none }
 
   least = least_samples(F64(report.steps), report.levels.size + 1, cost)
-  least.to_int_clamped(pilot_samples, room)
+  max(least, F64(finest.samples) / steepest_fall).to_int_clamped(pilot_samples, room)
 }
 
 // Returns the samples to add to each level to bring the sampling error down to `target`. If they
 // don't all fit in `steps_left`, they're cut in proportion.
-fn extra_samples(levels: [Level], target: F64, steps_left: Int) -> List<Count> {
+fn extra_samples(
+  levels: [Level],
+  target: F64,
+  weak_order: WeakOrder,
+  steps_left: Int,
+) -> List<Count> {
   require steps_left >= 0
 
-  missing = missing_samples(levels, target)
+  wanted = wanted_samples(levels, target, weak_order)
+  missing = List.filled_by(levels.size, i => max(wanted[i].ceil() - F64(levels[i].samples), 0.0))
   var steps = 0.0
   for i, level in levels { steps += missing[i] * F64(level.steps_per_sample) }
 
@@ -93,14 +107,27 @@ fn extra_samples(levels: [Level], target: F64, steps_left: Int) -> List<Count> {
 
 // A sampling error is cheapest when each level's samples are in proportion to √(variance / cost).
 // See Giles, "Multilevel Monte Carlo path simulation", 2008.
-fn missing_samples(levels: [Level], target: F64) -> List<F64> {
-  // The square of this is the steps that the cheapest way takes.
+fn wanted_samples(levels: [Level], target: F64, weak_order: WeakOrder) -> List<F64> {
   scale = levels.sum(level => level.variance.sqrt() / target * F64(level.steps_per_sample).sqrt())
-  levels.map(level => {
-    best = scale * level.variance.sqrt() / target / F64(level.steps_per_sample).sqrt()
-    wanted = max(best, least_samples(scale * scale, levels.size, level.steps_per_sample))
-    max(wanted.ceil() - F64(level.samples), 0.0)
-  })
+  total_steps = scale * scale
+
+  var wanted = List<F64>()
+  for i, level in levels {
+    spread = level.variance.sqrt() / target
+    cost = F64(level.steps_per_sample)
+    cheapest = scale * spread / cost.sqrt()
+    var count = max(cheapest, least_samples(total_steps, levels.size, level.steps_per_sample))
+    if i >= 2 { count = max(count, wanted[i - 1] / steepest_fall) }
+    if i == levels.size - 1 {
+      // At a low weak order this is costly, so it may double the work but no more.
+      for_bias = (spread / bias_noise / correction_per_bias(weak_order)).powi(2)
+      count = max(count, min(for_bias, total_steps / cost))
+    }
+
+    wanted.push(count)
+  }
+
+  wanted
 }
 
 fn least_samples(total_steps: F64, level_count: Int, cost: Steps) -> F64 {

@@ -70,12 +70,15 @@ fn sampling_error(levels: [Level]) -> F64 {
 fn bias(levels: [Level], weak_order: WeakOrder) -> F64 {
   require levels.size >= 3
 
-  // This is 2^weak_order - 1, in a form that never rounds to zero.
-  growth = (weak_order * 2.0.ln()).expm1()
+  ratio = correction_per_bias(weak_order)
   last = levels[levels.size - 1].mean.abs()
   previous = levels[levels.size - 2].mean.abs()
-  max(last, previous / (1.0 + growth)) / growth
+  max(last, previous / (1.0 + ratio)) / ratio
 }
+
+// A level's correction divided by the bias that's left after it. This is 2^weak_order - 1, in a
+// form that never rounds to zero.
+pub fn correction_per_bias(weak_order: WeakOrder) -> F64 { (weak_order * 2.0.ln()).expm1() }
 
 pub Report is Shown {
   fn text(self) -> Text {

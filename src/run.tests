@@ -35,7 +35,7 @@ test "a budget that runs out was spent on both errors" {
   expect to_goal(goal, grid => sample_of(grid, 1.0, 1.0, edit rng)) fails OutOfBudget { report }
     and 950_000 < report.steps <= 1_000_000
     and report.sampling_error < 0.005
-    and report.bias < 0.005
+    and report.levels.any(level => 1.0 / F64(level.steps_per_path) < 0.005)
 }
 
 type Small = Int where 1 <= it <= 8

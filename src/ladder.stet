@@ -74,26 +74,34 @@ pub fn Ladder.sample(edit self, level: Int, wanted: Int, simulate: fn(Grid) -> F
 
   claim if succeeds {
     @rungs[level].moments.count == rung.moments.count + min(wanted, old @steps_left() / rung.cost)
+      and @rungs[level].moments.count == rung.moments.count + draw_sample.calls.size
   }
 
   Rung { grid, cost, moments } = @rungs[level]
   count = min(wanted, @steps_left() / cost)
-  grown = with_samples(moments, count, () => simulate(grid)) else fail NotFinite { level }
+  grown = with_samples(moments, count, grid, simulate) else fail NotFinite { level }
   @rungs[level].moments = grown
   @steps += count * cost
 }
 
 // Returns none at the first sample that can't be averaged. Going on without it would bias the mean.
-fn with_samples(moments: Moments, count: Int, draw: fn() -> F64) -> Moments? {
+fn with_samples(moments: Moments, count: Int, grid: Grid, simulate: fn(Grid) -> F64) -> Moments? {
   require count >= 0
 
-  claim if result is some(grown) { grown.count == moments.count + count }
+  claim if result is some(grown) {
+    grown.count == moments.count + count and draw_sample.calls.size == count
+  }
+
+  claim before Moments.add(_, value) { last draw_sample returned drawn and identical(drawn, value) }
 
   var so_far = moments
   for _ in 0..count {
-    so_far.add(draw())
+    so_far.add(draw_sample(grid, simulate))
     if not so_far.is_finite() { return none }
   }
 
   so_far
 }
+
+// Every sample is drawn here, so that claims can count them.
+internal fn draw_sample(grid: Grid, simulate: fn(Grid) -> F64) -> F64 { simulate(grid) }

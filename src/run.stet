@@ -1,6 +1,6 @@
 // Takes a run from its pilot samples to its report.
 
-import ./ladder { Grid, Ladder }
+import ./ladder { Grid, Ladder, draw_sample }
 import ./plan { Goal, next_move }
 import ./report { Report, summarize }
 
@@ -31,17 +31,22 @@ pub OutOfBudget is Shown {
 // Each call of `simulate` returns a new sample of the level that has that grid.
 pub fn to_goal(goal: Goal, simulate: fn(Grid) -> F64) -> Report {
   claim if succeeds {
-    result.sampling_error <= goal.share() and result.bias <= goal.share()
+    is_within(result, goal.tolerance) and accounts_for(result, goal.budget)
   }
 
-  claim if succeeds { result.steps <= goal.budget }
-  claim if fails OutOfBudget { report } { report.steps <= goal.budget }
+  claim if fails OutOfBudget { report } {
+    not is_within(report, goal.tolerance) and accounts_for(report, goal.budget)
+  }
+
+  claim (fails BudgetTooSmall) == (goal.budget < 10 * goal.coarsest_steps * goal.pilot_samples)
   claim before Ladder.add_level(ladder) {
-    ladder.rungs.size < 3 or summarize(ladder, goal.weak_order).bias > goal.share()
+    ladder.rungs.size < 3 or summarize(ladder, goal.weak_order).bias > goal.tolerance / 2.0.sqrt()
   }
 
   var ladder = pilot(goal, simulate)
   loop {
+    invariant draw_sample.calls.size == ladder.rungs.sum(rung => rung.moments.count)
+
     report = summarize(ladder, goal.weak_order)
     match next_move(report, goal) {
       :sample(counts) => for level, count in counts { ladder.sample(level, count, simulate) }
@@ -63,4 +68,15 @@ fn pilot(goal: Goal, simulate: fn(Grid) -> F64) -> Ladder {
   for _ in 1..first_levels { ladder.add_level() }
   for level in 0..first_levels { ladder.sample(level, goal.pilot_samples, simulate) }
   ladder
+}
+
+spec fn is_within(report: Report, tolerance: F64) -> Bool {
+  report.sampling_error <= tolerance / 2.0.sqrt() and report.bias <= tolerance / 2.0.sqrt()
+}
+
+// The table counts every sample that was drawn, and their steps fit the budget.
+spec fn accounts_for(report: Report, budget: Int) -> Bool {
+  draw_sample.calls.size == report.levels.sum(level => level.samples)
+    and report.steps == report.levels.sum(level => level.samples * level.steps_per_sample)
+    and report.steps <= budget
 }

@@ -58,6 +58,15 @@ pub fn next_move(report: Report, goal: Goal) -> Move {
     == (report.sampling_error <= goal.share() and report.bias <= goal.share())
   claim if result is :add_level(_) { report.bias > goal.share() }
 
+  // Each round takes a sample that the budget has room for, so a run comes to an end.
+  claim if result is :sample(counts) {
+    counts.size == report.levels.size
+      and counts.any(count => count > 0)
+      and every i, level in report.levels {
+        counts[i] <= (goal.budget - report.steps) / level.steps_per_sample
+      }
+  }
+
   share = goal.share()
   steps_left = goal.budget - report.steps
   if report.sampling_error <= share and report.bias <= share { return :finish }
@@ -75,6 +84,8 @@ pub fn next_move(report: Report, goal: Goal) -> Move {
 
 // Returns the samples to start a finer level with, or none if there's no room for its pilot.
 fn first_samples(report: Report, pilot_samples: PilotSamples, steps_left: Int) -> Count? {
+  require report.levels.size >= 1
+
   finest = report.levels[report.levels.size - 1]
   cost = 3 * finest.steps_per_path
   room = steps_left / cost

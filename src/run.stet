@@ -46,10 +46,18 @@ pub fn to_goal(goal: Goal, simulate: fn(Grid) -> F64) -> Report {
   var ladder = pilot(goal, simulate)
   loop {
     invariant draw_sample.calls.size == ladder.rungs.sum(rung => rung.moments.count)
+    decreases ladder.steps_left()
 
     report = summarize(ladder, goal.weak_order)
     match next_move(report, goal) {
-      :sample(counts) => for level, count in counts { ladder.sample(level, count, simulate) }
+      :sample(counts) => for level, count in counts {
+        invariant ladder.steps >= report.steps
+        invariant ladder.steps > report.steps or every i in 0..level { counts[i] == 0 }
+        invariant ladder.rungs.size == counts.size
+        invariant every i, rung in ladder.rungs { rung.cost == report.levels[i].steps_per_sample }
+
+        ladder.sample(level, count, simulate)
+      }
       :add_level(count) => {
         ladder.add_level()
         ladder.sample(ladder.rungs.size - 1, count, simulate)

@@ -62,6 +62,10 @@ test "a run keeps the rules, however it ends" (
     failure.report
   }
 
+  // It only gives up when what's left wouldn't pay for another level's pilot.
+  next_cost = 3 * report.levels[report.levels.size - 1].steps_per_path
+  expect is_met or budget - report.steps < pilot_samples * next_cost
+
   expect report.steps <= budget
   expect is_met == (max(report.sampling_error, report.bias) <= goal.tolerance / 2.0.sqrt())
   expect report.levels.map(level => Int(level.steps_per_path)) == seen.keys()

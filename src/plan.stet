@@ -1,8 +1,7 @@
 // Decides what a run does next, from its report so far.
 //
-// It always works on the larger of the two errors, a little at a time. So if the budget runs out,
-// it has bought the best estimate that it could, and not a precise mean of paths that are too
-// coarse.
+// It works on the larger of the two errors, a little at a time. So a budget that runs out hasn't
+// all gone on a precise mean of paths that are too coarse.
 
 import ./ladder { Steps }
 import ./report { Level, Report, WeakOrder, correction_per_bias }
@@ -71,15 +70,27 @@ pub fn next_move(report: Report, goal: Goal) -> Move {
   steps_left = goal.budget - report.steps
   if report.sampling_error <= share and report.bias <= share { return :finish }
 
-  if report.bias > share and report.bias >= report.sampling_error {
+  // The variances are only estimates, so a round does about as much as all those before it.
+  target = max(aim * share, report.sampling_error / 2.0.sqrt())
+  counts = extra_samples(report.levels, target, goal.weak_order, steps_left)
+  can_sample = counts.any(count => count > 0)
+
+  // A level can't be taken away again, so a bias that may be just noise is measured better first.
+  is_bias_larger = least_bias(report, goal.weak_order) >= max(report.sampling_error, share)
+  if report.bias > share and (is_bias_larger or not can_sample) {
     count = first_samples(report, goal.pilot_samples, steps_left) else return :give_up
     return :add_level(count)
   }
 
-  // The variances are only estimates, so a round does about as much as all those before it.
-  target = max(aim * share, report.sampling_error / 2.0.sqrt())
-  counts = extra_samples(report.levels, target, goal.weak_order, steps_left)
-  if counts.any(count => count > 0) { :sample(counts) } else { :give_up }
+  if can_sample { :sample(counts) } else { :give_up }
+}
+
+// The estimated bias, less two of the standard errors that the finest level gives it.
+fn least_bias(report: Report, weak_order: WeakOrder) -> F64 {
+  require report.levels.size >= 1
+
+  finest = report.levels[report.levels.size - 1]
+  report.bias - 2.0 * finest.standard_error() / correction_per_bias(weak_order)
 }
 
 // Returns the samples to start a finer level with, or none if there's no room for its pilot.
@@ -130,9 +141,9 @@ fn wanted_samples(levels: [Level], target: F64, weak_order: WeakOrder) -> List<F
     var count = max(cheapest, least_samples(total_steps, levels.size, level.steps_per_sample))
     if i >= 2 { count = max(count, wanted[i - 1] / steepest_fall) }
     if i == levels.size - 1 {
-      // At a low weak order this is costly, so it may double the work but no more.
+      // At a low weak order this is costly, so a round may double the work but no more.
       for_bias = (spread / bias_noise / correction_per_bias(weak_order)).powi(2)
-      count = max(count, min(for_bias, total_steps / cost))
+      count = max(count, min(for_bias, max(total_steps / cost, 2.0 * F64(level.samples))))
     }
 
     wanted.push(count)

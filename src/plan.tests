@@ -24,6 +24,16 @@ test "the larger error is worked on first" {
   expect next_move(report_with(6.0, 5.0), goal) is :sample(_)
 }
 
+test "a bias that may be noise is measured again before a level is added" {
+  var report = report_with(0.9, 1.2, 1000)
+  report.levels[1].variance = 200.0
+  expect next_move(report, goal) is :sample([263, 875])
+  expect next_move(Report { ..report, bias: 2.0 }, goal) is :add_level(_)
+
+  for edit level in report.levels { level.samples = 2000 }
+  expect next_move(report, goal) is :add_level(_)
+}
+
 test "a round only halves the variance, however far off the goal is" {
   expect next_move(report_with(1e6, 0.0, 1000), goal) is :sample([1000..=1001, 0])
 }
@@ -73,6 +83,11 @@ test "the finest level gets enough samples to judge the bias by, at no more than
 
   with_room = [level_with(1, 8100.0), level_with(4, 25.0)]
   expect wanted_samples(with_room, 1.0, 0.5)[1].is_near(1311.4, 0.01)
+}
+
+test "a finest level that needs more than that doubles in each round" {
+  levels = [level_with(1, 1600.0), level_with(4, 100.0, 900)]
+  expect wanted_samples(levels, 1.0, 0.25)[1] == 1800.0
 }
 
 test "the extra samples reach the target" (rows: List<(u8, u16, u8)>) {

@@ -17,6 +17,9 @@ pub data Level {
   variance: F64,  // This is of one sample, and not of the mean.
 }
 
+// The standard deviation of a level's mean.
+pub fn Level.standard_error(self) -> F64 { (@variance / F64(@samples)).sqrt() }
+
 pub data Report {
   estimate: F64,
   sampling_error: F64,  // The estimate's standard deviation.
@@ -57,9 +60,7 @@ fn level_of(rung: Rung) -> Level {
 // The levels are independent, so the variances of their means add up.
 fn sampling_error(levels: [Level]) -> F64 {
   var error = 0.0
-  for level in levels {
-    error = error.hypot((level.variance / F64(level.samples)).sqrt())
-  }
+  for level in levels { error = error.hypot(level.standard_error()) }
 
   error
 }
@@ -71,8 +72,11 @@ fn bias(levels: [Level], weak_order: WeakOrder) -> F64 {
   require levels.size >= 3
 
   ratio = correction_per_bias(weak_order)
-  last = levels[levels.size - 1].mean.abs()
   previous = levels[levels.size - 2].mean.abs()
+
+  // A run tends to stop when noise has made its last correction small, so that noise is added back.
+  finest = levels[levels.size - 1]
+  last = finest.mean.abs() + finest.standard_error()
   max(last, previous / (1.0 + ratio)) / ratio
 }
 

@@ -19,8 +19,8 @@ test "a report matches one worked by hand" {
 
   expect report.estimate == 9.0 and report.steps == 20
   expect report.sampling_error.is_near(13.0, 1e-12)
-  expect report.bias.is_near(2.0, 1e-12)
-  expect report.total_error().is_near(173.0.sqrt(), 1e-12)
+  expect report.bias.is_near(2.0 + 3.0, 1e-12)
+  expect report.total_error().is_near(194.0.sqrt(), 1e-12)
 }
 
 test "the bias is exact when the error is a power of the step size" {
@@ -47,7 +47,7 @@ test "a report prints as its figures and a table" {
   expect "{report}" == """
     estimate        9
     sampling error  1.300e+01
-    bias            2.000e+00
+    bias            5.000e+00
     steps           20
 
     level  steps/path  samples        mean   variance  steps

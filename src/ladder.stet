@@ -77,6 +77,9 @@ pub fn Ladder.sample(edit self, level: Int, wanted: Int, simulate: fn(Grid) -> F
       and @rungs[level].moments.count == rung.moments.count + draw_sample.calls.size
   }
 
+  claim @budget == old @budget and @steps >= old @steps
+  claim if succeeds and wanted >= 1 and rung.cost <= old @steps_left() { @steps > old @steps }
+
   Rung { grid, cost, moments } = @rungs[level]
   count = min(wanted, @steps_left() / cost)
   grown = with_samples(moments, count, grid, simulate) else fail NotFinite { level }

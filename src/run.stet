@@ -30,6 +30,7 @@ pub OutOfBudget is Shown {
 
 // Each call of `simulate` returns a new sample of the level that has that grid.
 pub fn to_goal(goal: Goal, simulate: fn(Grid) -> F64) -> Report {
+  claim terminates
   claim if succeeds {
     is_within(result, goal.tolerance) and accounts_for(result, goal.budget)
   }
@@ -46,12 +47,13 @@ pub fn to_goal(goal: Goal, simulate: fn(Grid) -> F64) -> Report {
   var ladder = pilot(goal, simulate)
   loop {
     invariant draw_sample.calls.size == ladder.rungs.sum(rung => rung.moments.count)
+    invariant ladder.budget == goal.budget
     decreases ladder.steps_left()
 
     report = summarize(ladder, goal.weak_order)
     match next_move(report, goal) {
       :sample(counts) => for level, count in counts {
-        invariant ladder.steps >= report.steps
+        invariant ladder.budget == goal.budget and ladder.steps >= report.steps
         invariant ladder.steps > report.steps or every i in 0..level { counts[i] == 0 }
         invariant ladder.rungs.size == counts.size
         invariant every i, rung in ladder.rungs { rung.cost == report.levels[i].steps_per_sample }
@@ -61,10 +63,13 @@ pub fn to_goal(goal: Goal, simulate: fn(Grid) -> F64) -> Report {
       :add_level(count) => {
         ladder.add_level()
         ladder.sample(ladder.rungs.size - 1, count, simulate)
+        prove ladder.steps > report.steps
       }
       :finish => return report
       :give_up => fail OutOfBudget { report }
     }
+
+    prove ladder.steps > report.steps
   }
 }
 

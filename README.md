@@ -1,3 +1,94 @@
 # mlmc
 
-A Stet package that estimates the expected outcome of a noise-driven differential equation by multilevel Monte Carlo.
+A Stet package that estimates the expected outcome of a noise-driven differential equation by multilevel Monte Carlo. Given the Itô equation
+
+    dX = drift(t, X) dt + noise(t, X) dW,    X = start at t = 0
+
+it finds the mean of `outcome(X)` at `t = duration`. It simulates many coarse paths and fewer fine corrections by the Euler-Maruyama method, and measures each level's variance to decide where more samples belong.
+
+## Start here
+
+Add it to your project with `stet add PATH/TO/THIS/FOLDER numerics/mlmc`. This program prices an option whose exact value is 10.4506.
+
+```stet
+import numerics/mlmc { Goal }
+import random
+
+fn main() {
+  var rng = random.new(2027)
+  discount = (-0.05).exp()
+  report = mlmc.estimate(
+    start: 100.0,
+    duration: 1.0,
+    drift: (_, price) => 0.05 * price,
+    noise: (_, price) => 0.2 * price,
+    outcome: price => discount * max(price - 100.0, 0.0),
+    goal: Goal { tolerance: 0.01, budget: 100_000_000 },
+    normal: () => rng.normal(),  // Any source of independent standard normal numbers will do.
+  )
+
+  Console.print("{report}")
+}
+```
+
+```text
+estimate        10.453647675780722
+sampling error  6.927e-03
+bias            2.866e-03
+steps           33,325,524
+
+level  steps/path    samples       mean   variance       steps
+    0           4  5,904,438  1.042e+01  2.009e+02  23,617,752
+    1           8    198,281  2.089e-02  6.797e-01   2,379,372
+    2          16    100,714  8.060e-03  3.511e-01   2,417,136
+    3          32     50,938  5.513e-03  1.783e-01   2,445,024
+    4          64     25,690  9.829e-04  9.108e-02   2,466,240
+```
+
+Those are the report's fields `estimate`, `sampling_error`, `bias`, `steps` and `levels`. Its `total_error()` combines the two errors.
+
+`estimate_system` does the same for an array of variables and several sources of noise. To average something along the path, give it a variable whose drift is that thing. [demo/main.stet](demo/main.stet) has a system, and shows how to carry on when the budget runs out. Build it with `stet build demo/main.stet -o tmp/demo`.
+
+## The goal
+
+| Field | Default | Meaning |
+|-|-|-|
+| `tolerance` | | The root mean square error to aim for. Sampling error and bias each get a share of `tolerance / √2`. |
+| `budget` | | The most steps to take, counting both paths of each pair. A step calls `drift` and `noise` once each. |
+| `coarsest_steps` | 4 | The steps in a path of level 0. Each level doubles them. |
+| `pilot_samples` | 1000 | The fewest samples that a level is judged by. |
+| `weak_order` | 1 | Bias is taken to shrink as the step size to this power. |
+
+| Failure | When |
+|-|-|
+| `BudgetTooSmall` | The budget is under `10 * coarsest_steps * pilot_samples`, the cost of the first three levels' pilots. |
+| `OutOfBudget { report }` | The budget ran out before the tolerance was met. The report has the estimate so far, and its errors. |
+| `NotFinite { level }` | A path or an outcome was infinite or NaN, or a variance overflowed. |
+
+The errors are estimates and not bounds, so a good run misses by more than the tolerance up to a third of the time. The table shows when a default doesn't suit your problem:
+
+- **Huge variances, or `NotFinite`:** the coarse steps are probably unstable. Raise `coarsest_steps` until a step is short beside the equation's fastest change. A change that all of the first three levels step over isn't seen at all.
+- **A variance of 0 at level 0:** the pilot may have missed a rare outcome, and then both errors read 0. Raise `pilot_samples` until it would see dozens.
+- **Means that fall by less than half at each level:** lower `weak_order`, say to 0.5. That's likeliest where drift or noise isn't smooth.
+
+## What's proved
+
+- The steps counted in a report never exceed the budget, whether or not the tolerance was met, and they're the total of its table.
+- A single path takes just its steps, and a pair takes three for each coarse step.
+- Each step of a coarse path is given the sum of the noise that its partner's two steps were given.
+- Each level's coarse path has as many steps as the fine path of the level before it.
+- The table counts every sample that was drawn, and a sample goes into the averaging unchanged.
+- After the first three, a level is added only when the estimated bias exceeds its share.
+- A run that succeeds has both estimated errors within their shares, and one that's out of budget doesn't. A budget is refused exactly when it can't pay for the pilots.
+- A run comes to an end, if your functions do.
+
+The proofs about paths are for a few sizes of system, including the one that `estimate` uses. The one about noise is for `drift` and `noise` functions that change nothing.
+
+## What's only tested
+
+- The arithmetic: Euler's step, means and variances, the two error figures, and where samples go.
+- That the counted steps are the calls that `drift` really gets, and that a whole pair equals two separate paths.
+- That a run gives up only when its budget is nearly spent.
+- That the error figures are honest. Five problems with known answers are each solved 200 times, by test/accuracy.stet and slow/rare_event.stet. The errors made have to be within 15% of those reported.
+
+The ranges of the goal's fields and of `duration`, and that each sample is finite, are checked at run time.

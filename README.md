@@ -82,7 +82,7 @@ The errors are estimates and not bounds, so a good run misses by more than the t
 - A run that succeeds has both estimated errors within their shares, and one that's out of budget doesn't. A budget is refused exactly when it can't pay for the pilots.
 - A run comes to an end, if your functions do.
 
-The proofs about paths are for a few sizes of system, including the one that `estimate` uses. The one about noise is for `drift` and `noise` functions that change nothing.
+The proofs about paths are for a few sizes of system, including the one that `estimate` uses. Those about noise and about ending assume that your functions change nothing. The proofs about a whole run are also checked with the demo's functions and its random numbers.
 
 ## What's only tested
 

@@ -94,3 +94,20 @@ test "variables that share a source of noise are correlated" {
   // Euler's method is exact here, so paths that share their noise end in the same place.
   expect covariance.levels[1..].all(level => level.variance < 1e-25)
 }
+
+// If two levels rounded the time 0.75 differently, only one would take the step that starts there,
+// and no finer level would make up for it.
+test "a drift that stops at the start of a step stops there at every level" {
+  goal = Goal { tolerance: 0.001, budget: 1_000_000, coarsest_steps: 10, pilot_samples: 2 }
+  distance = estimate(
+    start: 0.0,
+    duration: 1.0,
+    drift: (time, _) => if time <= 0.75 { 1.0 } else { 0.0 },
+    noise: (_, _) => 0.0,
+    outcome: x => x,
+    goal: goal,
+    normal: () => 0.0,
+  )
+
+  expect distance.estimate.is_near(0.75, 0.001)
+}

@@ -43,36 +43,40 @@ pub fn pair<n, m>(
   claim never uses step except [step_pair]
 
   dt = duration / F64(coarse_steps)
+  half = duration / F64(2 * coarse_steps)
   var states = Pair { fine: start, coarse: start }
   for index in 0..coarse_steps {
-    first = increment<m>(dt / 2.0, normal)
-    second = increment<m>(dt / 2.0, normal)
-    states = step_pair(states, F64(index) * dt, dt, first, second, drift, noise)
+    first = increment<m>(half, normal)
+    second = increment<m>(half, normal)
+    states = step_pair(states, index, dt, half, first, second, drift, noise)
   }
 
   states
 }
 
-// Moves both paths on by dt, given the noise for each half of that time.
+// Moves both paths over the coarse step `index`, given the noise for each half of it.
 fn step_pair<n, m>(
   states: Pair<n>,
-  time: F64,
+  index: Int,
   dt: F64,
+  half: F64,
   first: [F64; m],
   second: [F64; m],
   drift: fn(F64, [F64; n]) -> [F64; n],
   noise: fn(F64, [F64; n]) -> Matrix<n, m>,
 ) -> Pair<n> {
   // Each path goes on from its own state, and the coarse one feels the sum of the fine one's noise.
-  spec middle = step(states.fine, time, dt / 2.0, first, drift, noise)
+  spec middle = step(states.fine, F64(2 * index) * half, half, first, drift, noise)
+  spec both = summed(first, second)
 
-  claim identical(result.fine, step(middle, time + dt / 2.0, dt / 2.0, second, drift, noise))
-  claim identical(result.coarse, step(states.coarse, time, dt, summed(first, second), drift, noise))
+  claim identical(result.fine, step(middle, F64(2 * index + 1) * half, half, second, drift, noise))
+  claim identical(result.coarse, step(states.coarse, F64(index) * dt, dt, both, drift, noise))
 
-  half = dt / 2.0
-  halfway = step(states.fine, time, half, first, drift, noise)
-  fine = step(halfway, time + half, half, second, drift, noise)
-  coarse = step(states.coarse, time, dt, summed(first, second), drift, noise)
+  // A time is always a step's number times its length. The levels only cancel if paths with the
+  // same steps round their times alike, since `drift` or `noise` may jump at one of them.
+  halfway = step(states.fine, F64(2 * index) * half, half, first, drift, noise)
+  fine = step(halfway, F64(2 * index + 1) * half, half, second, drift, noise)
+  coarse = step(states.coarse, F64(index) * dt, dt, summed(first, second), drift, noise)
   Pair { fine, coarse }
 }
 

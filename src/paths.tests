@@ -29,7 +29,7 @@ fn swirl(time: F64, x: [F64; 2]) -> [F64; 2] { [x[1] + time, -x[0].sin()] }
 fn shake(time: F64, x: [F64; 2]) -> Matrix<2, 2> { [[x[1].cos(), 0.3], [time, 0.2 * x[0]]] }
 
 test "a pair is two single paths, the coarse one with the noise summed in pairs" (seed: u32) {
-  steps = each(1, 3, 16)
+  steps = each(1, 3, 7, 16)
   var rng = random.new(seed)
   draws = List.filled_by(4 * steps, _ => rng.normal())
 
@@ -45,8 +45,6 @@ test "a pair is two single paths, the coarse one with the noise summed in pairs"
   ends = pair(start, 1.5, steps, swirl, shake, () => next_of(edit pair_draws))
   fine = single(start, 1.5, 2 * steps, swirl, shake, () => next_of(edit fine_draws))
   coarse = single(start, 1.5, steps, swirl, shake, () => next_of(edit coarse_draws))
-  expect pair_draws.is_empty()
-  for i in 0..2 {
-    expect ends.fine[i].is_near(fine[i], 1e-11) and ends.coarse[i].is_near(coarse[i], 1e-11)
-  }
+  expect pair_draws.is_empty() and ends.fine == fine
+  for i in 0..2 { expect ends.coarse[i].is_near(coarse[i], 1e-11) }
 }

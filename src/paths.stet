@@ -1,6 +1,8 @@
 // Simulates paths of dX = drift(t, X) dt + noise(t, X) dW by the Euler-Maruyama method. X has n
 // components, and W has m independent sources of noise.
 
+import ./euler { coarse_path_end, increments, moved, path_end, summed_in_pairs, walk, with_noise }
+
 // Row i says how strongly each source of noise moves component i.
 pub type Matrix<n, m> = [[F64; m]; n]
 
@@ -16,11 +18,18 @@ pub fn single<n, m>(
   require steps >= 1
 
   claim step.calls.size == steps
+  claim draws().size == m * steps
+  claim identical(result, path_end(start, duration, steps, draws(), drift, noise))
 
   dt = duration / F64(steps)
   var state = start
   for index in 0..steps {
+    invariant draws().size == m * index
+    invariant identical(state, walk(start, dt, increments<m>(draws(), index, dt), drift, noise))
+
+    spec earlier = increments<m>(draws(), index, dt)
     state = step(state, F64(index) * dt, dt, increment<m>(dt, normal), drift, noise)
+    prove identical(increments<m>(draws(), index + 1, dt)[..index], earlier)
   }
 
   state
@@ -42,13 +51,35 @@ pub fn pair<n, m>(
   claim step.calls.size == 3 * coarse_steps
   claim never uses step except [step_pair]
 
+  // The fine path is just what `single` would make of the same draws. The coarse one draws nothing,
+  // and feels its partner's noise summed in pairs.
+  claim draws().size == m * 2 * coarse_steps
+  claim identical(result.fine, path_end(start, duration, 2 * coarse_steps, draws(), drift, noise))
+  claim identical(
+    result.coarse,
+    coarse_path_end(start, duration, coarse_steps, draws(), drift, noise),
+  )
+
   dt = duration / F64(coarse_steps)
   half = duration / F64(2 * coarse_steps)
   var states = Pair { fine: start, coarse: start }
   for index in 0..coarse_steps {
+    spec dws = increments<m>(draws(), 2 * index, half)
+
+    invariant draws().size == m * 2 * index
+    invariant identical(states.fine, walk(start, half, dws, drift, noise))
+    invariant identical(states.coarse, walk(start, dt, summed_in_pairs(dws), drift, noise))
+
+    spec earlier = increments<m>(draws(), 2 * index, half)
     first = increment<m>(half, normal)
     second = increment<m>(half, normal)
     states = step_pair(states, index, dt, half, first, second, drift, noise)
+
+    spec now = increments<m>(draws(), 2 * index + 2, half)
+    prove identical(now[..2 * index + 1][..2 * index], earlier)
+    prove identical(now[2 * index], first) and identical(now[2 * index + 1], second)
+    prove identical(summed_in_pairs(now)[..index], summed_in_pairs(earlier))
+    prove identical(summed_in_pairs(now)[index], summed(first, second))
   }
 
   states
@@ -90,10 +121,19 @@ fn summed<m>(first: [F64; m], second: [F64; m]) -> [F64; m] {
 
 // Draws how far each source of noise moves in a time dt.
 fn increment<m>(dt: F64, normal: fn() -> F64) -> [F64; m] {
+  claim draws().size == m
+  claim every source in 0..m { identical(result[source], dt.sqrt() * draws()[source]) }
+
   var dw = [0.0; m]
-  for source in 0..m { dw[source] = dt.sqrt() * normal() }
+  for source in 0..m { dw[source] = dt.sqrt() * draw_normal(normal) }
   dw
 }
+
+// Every normal number is drawn here, so that claims can name them.
+fn draw_normal(normal: fn() -> F64) -> F64 { normal() }
+
+// The normal numbers that a call has drawn so far, in order.
+pub spec fn draws() -> [F64] { draw_normal.calls.map(call => call.result else F64.nan()) }
 
 // This is the step that a budget counts.
 fn step<n, m>(
@@ -104,12 +144,25 @@ fn step<n, m>(
   drift: fn(F64, [F64; n]) -> [F64; n],
   noise: fn(F64, [F64; n]) -> Matrix<n, m>,
 ) -> [F64; n] {
+  claim identical(result, moved(state, drift(time, state), dt, noise(time, state), dw))
+
   rates = drift(time, state)
   strengths = noise(time, state)
   var next = state
   for i in 0..n {
+    spec whole = moved(state, rates, dt, strengths, dw)
+
+    invariant every j in 0..n {
+      identical(next[j], if j < i { whole[j] } else { state[j] })
+    }
+
     var change = rates[i] * dt
-    for source in 0..m { change += strengths[i][source] * dw[source] }
+    for source in 0..m {
+      invariant identical(change, with_noise(rates[i] * dt, strengths[i], dw, source))
+
+      change += strengths[i][source] * dw[source]
+    }
+
     next[i] += change
   }
 

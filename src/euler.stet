@@ -1,0 +1,105 @@
+// What the claims mean by a path: Euler's method, as a function of the normal numbers that were
+// drawn. It's never run, and shares no code with the paths that it judges.
+
+// Where a path of so many steps ends.
+pub spec fn path_end<n, m>(
+  start: [F64; n],
+  duration: F64,
+  steps: Int,
+  draws: [F64],
+  drift: fn(F64, [F64; n]) -> [F64; n],
+  noise: fn(F64, [F64; n]) -> [[F64; m]; n],
+) -> [F64; n] {
+  require 1 <= steps <= Int.max_value(), draws.size == m * steps
+
+  dt = duration / F64(steps)
+  walk(start, dt, increments<m>(draws, steps, dt), drift, noise)
+}
+
+// Where a path ends if its noise is that of a partner with twice as many steps, summed in pairs.
+pub spec fn coarse_path_end<n, m>(
+  start: [F64; n],
+  duration: F64,
+  steps: Int,
+  draws: [F64],
+  drift: fn(F64, [F64; n]) -> [F64; n],
+  noise: fn(F64, [F64; n]) -> [[F64; m]; n],
+) -> [F64; n] {
+  require 1 <= 2 * steps <= Int.max_value(), draws.size == m * 2 * steps
+
+  partner = increments<m>(draws, 2 * steps, duration / F64(2 * steps))
+  walk(start, duration / F64(steps), summed_in_pairs(partner), drift, noise)
+}
+
+// Takes a step of length dt for each move of the noise in `dws`, starting at time 0.
+pub spec fn walk<n, m>(
+  start: [F64; n],
+  dt: F64,
+  dws: [[F64; m]],
+  drift: fn(F64, [F64; n]) -> [F64; n],
+  noise: fn(F64, [F64; n]) -> [[F64; m]; n],
+) -> [F64; n] {
+  require dws.size <= Int.max_value()
+
+  dw = dws.last() else return start
+  state = walk(start, dt, dws[..dws.size - 1], drift, noise)
+  time = F64(dws.size - 1) * dt
+  moved(state, drift(time, state), dt, noise(time, state), dw)
+}
+
+// One step: state + rates * dt + strengths * dw.
+pub spec fn moved<n, m>(
+  state: [F64; n],
+  rates: [F64; n],
+  dt: F64,
+  strengths: [[F64; m]; n],
+  dw: [F64; m],
+) -> [F64; n] {
+  claim every i in 0..n {
+    identical(result[i], state[i] + with_noise(rates[i] * dt, strengths[i], dw, m))
+  }
+
+  var next = state
+  for i in 0..n {
+    next[i] = state[i] + with_noise(rates[i] * dt, strengths[i], dw, m)
+  }
+
+  next
+}
+
+// How far one variable is moved by its drift and by the first `sources` sources of noise.
+pub spec fn with_noise<m>(by_drift: F64, strengths: [F64; m], dw: [F64; m], sources: Int) -> F64 {
+  require 0 <= sources <= m
+
+  if sources == 0 { return by_drift }
+  with_noise(by_drift, strengths, dw, sources - 1) + strengths[sources - 1] * dw[sources - 1]
+}
+
+// How far the noise moves in each step. The draws are used in order, and each is used once.
+pub spec fn increments<m>(draws: [F64], steps: Int, dt: F64) -> [[F64; m]] {
+  require steps >= 0, draws.size == m * steps
+
+  range_list(0, steps).map(index => scaled<m>(draws, m * index, dt))
+}
+
+spec fn scaled<m>(draws: [F64], from: Int, dt: F64) -> [F64; m] {
+  require 0 <= from <= draws.size - m
+
+  claim every source in 0..m { identical(result[source], dt.sqrt() * draws[from + source]) }
+
+  var dw = [0.0; m]
+  for source in 0..m { dw[source] = dt.sqrt() * draws[from + source] }
+  dw
+}
+
+pub spec fn summed_in_pairs<m>(dws: [[F64; m]]) -> [[F64; m]] {
+  range_list(0, dws.size / 2).map(index => plus(dws[2 * index], dws[2 * index + 1]))
+}
+
+spec fn plus<m>(first: [F64; m], second: [F64; m]) -> [F64; m] {
+  claim every source in 0..m { identical(result[source], first[source] + second[source]) }
+
+  var total = first
+  for source in 0..m { total[source] += second[source] }
+  total
+}

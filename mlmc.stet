@@ -6,10 +6,11 @@
 pub module
 
 import ./src/ladder
-import ./src/paths
+import ./src/paths { draws }
 import ./src/plan
 import ./src/report
 import ./src/run
+import ./src/samples { is_sample }
 
 pub type Goal = plan.Goal
 pub type Tolerance = plan.Tolerance
@@ -60,18 +61,11 @@ pub fn estimate_system<n, m>(
   goal: Goal,
   normal: fn() -> F64,
 ) -> Report fails BudgetTooSmall | OutOfBudget | NotFinite {
-  run.to_goal(goal, grid => match grid {
-    :single(steps) => score(paths.single(start, duration, steps, drift, noise, normal), outcome)
-    :pair(coarse_steps) => {
-      ends = paths.pair(start, duration, coarse_steps, drift, noise, normal)
-      score(ends.fine, outcome) - score(ends.coarse, outcome)
-    }
-  })
-}
+  run.to_goal(goal, grid => {
+    // Each sample is of the caller's equation, on the grid that the run asked and paid for.
+    claim paths.step.calls.size == grid.cost()
+    claim is_sample(result, grid, draws(), start, duration, drift, noise, outcome)
 
-// A path that blew up scores NaN, which fails the run. An outcome such as "1 if x > 0, else 0"
-// would turn it into a plausible number. Only its end needs testing, as no step makes it finite
-// again.
-fn score<n>(end: [F64; n], outcome: fn([F64; n]) -> F64) -> F64 {
-  if end.all(x => x.is_finite()) { outcome(end) } else { F64.nan() }
+    samples.simulate(grid, start, duration, drift, noise, outcome, normal)
+  })
 }

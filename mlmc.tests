@@ -55,6 +55,31 @@ test "a path that blows up fails the run, even if the outcome would hide it" {
   ) fails NotFinite { level: 1 }
 }
 
+test "a system fails if just one variable blows up, even one that the outcome ignores" {
+  var rates = [0.0; 3]
+  rates[each(0..3)] = each(F64.max_value(), -F64.max_value(), F64.nan())
+  expect estimate_system(
+    start: [0.0; 3],
+    duration: 2.0,
+    drift: (_, _) => rates,
+    noise: (_, _) => [[0.0]; 3],
+    outcome: _ => 1.0,
+    goal: Goal { tolerance: 0.1, budget: 1_000_000 },
+    normal: () => 0.0,
+  ) fails NotFinite { level: 0 }
+}
+
+test "an outcome of any size is averaged as it is, in a path or a correction" {
+  size = each(1e100, -1e100, 1e-100)
+
+  // With n steps, dX = t dt ends at 1/2 - 1/2n.
+  goal = Goal { tolerance: 1e100, budget: 1_000_000 }
+  found = estimate(0.0, 1.0, (time, _) => time, (_, _) => 0.0, x => size * x, goal, () => 0.0)
+  for level, mean in [3.0 / 8.0, 1.0 / 16.0, 1.0 / 32.0] {
+    expect (found.levels[level].mean / size).is_near(mean, 1e-15)
+  }
+}
+
 test "a number that isn't finite fails the run, wherever it comes from" {
   var inputs = [1.0; 5]
   inputs[each(0..5)] = each(F64.nan(), F64.infinity())

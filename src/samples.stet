@@ -1,0 +1,66 @@
+// Turns a level's paths into one sample: an outcome, or a correction to one.
+
+import ./euler { coarse_path_end, path_end }
+import ./ladder { Grid }
+import ./paths { Matrix, draws }
+
+pub fn simulate<n, m>(
+  grid: Grid,
+  start: [F64; n],
+  duration: F64,
+  drift: fn(F64, [F64; n]) -> [F64; n],
+  noise: fn(F64, [F64; n]) -> Matrix<n, m>,
+  outcome: fn([F64; n]) -> F64,
+  normal: fn() -> F64,
+) -> F64 {
+  // A sample takes just the steps that its level is charged for.
+  claim paths.step.calls.size == grid.cost()
+  claim is_sample(result, grid, draws(), start, duration, drift, noise, outcome)
+
+  match grid {
+    :single(steps) => score(paths.single(start, duration, steps, drift, noise, normal), outcome)
+    :pair(coarse_steps) => {
+      ends = paths.pair(start, duration, coarse_steps, drift, noise, normal)
+      score(ends.fine, outcome) - score(ends.coarse, outcome)
+    }
+  }
+}
+
+// A path that blew up scores NaN, which fails the run. An outcome such as "1 if x > 0, else 0"
+// would turn it into a plausible number. Only its end needs testing, as no step makes it finite
+// again.
+fn score<n>(end: [F64; n], outcome: fn([F64; n]) -> F64) -> F64 {
+  claim identical(result, score_of(end, outcome))
+
+  if end.all(x => x.is_finite()) { outcome(end) } else { F64.nan() }
+}
+
+// Says that `value` is the sample that these normal numbers give.
+pub spec fn is_sample<n, m>(
+  value: F64,
+  grid: Grid,
+  normals: [F64],
+  start: [F64; n],
+  duration: F64,
+  drift: fn(F64, [F64; n]) -> [F64; n],
+  noise: fn(F64, [F64; n]) -> Matrix<n, m>,
+  outcome: fn([F64; n]) -> F64,
+) -> Bool {
+  match grid {
+    :single(steps) => {
+      if normals.size != m * steps { return false }
+      identical(value, score_of(path_end(start, duration, steps, normals, drift, noise), outcome))
+    }
+    :pair(steps) => {
+      if normals.size != m * 2 * steps or 2 * steps > Int.max_value() { return false }
+      fine = path_end(start, duration, 2 * steps, normals, drift, noise)
+      coarse = coarse_path_end(start, duration, steps, normals, drift, noise)
+      identical(value, score_of(fine, outcome) - score_of(coarse, outcome))
+    }
+  }
+}
+
+// The caller's outcome, however large, unless even one variable has blown up.
+pub spec fn score_of<n>(end: [F64; n], outcome: fn([F64; n]) -> F64) -> F64 {
+  if any x in end { not x.is_finite() } { F64.nan() } else { outcome(end) }
+}

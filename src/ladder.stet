@@ -77,6 +77,24 @@ pub fn Ladder.sample(edit self, level: Int, wanted: Int, simulate: fn(Grid) -> F
       and @rungs[level].moments.count == rung.moments.count + draw_sample.calls.size
   }
 
+  // The samples are of this level's grid, and all go into its average and no other.
+  claim before draw_sample(grid, _) { grid == rung.grid }
+  claim if succeeds {
+    identical(@rungs[level].moments, rung.moments.plus_all(drawn()))
+  }
+
+  claim identical(@rungs, (old @rungs).with_item_at(level, Rung {
+    ..rung,
+    moments: @rungs[level].moments,
+  }))
+
+  // It fails for any sample that isn't finite, and only if the average can't be kept.
+  claim if succeeds {
+    every draw_sample returned value { value.is_finite() }
+  }
+
+  claim if fails { not rung.moments.plus_all(drawn()).is_finite() }
+
   claim @budget == old @budget and @steps >= old @steps
   claim if succeeds and wanted >= 1 and rung.cost <= old @steps_left() { @steps > old @steps }
 
@@ -92,14 +110,22 @@ fn with_samples(moments: Moments, count: Int, grid: Grid, simulate: fn(Grid) -> 
   require count >= 0
 
   claim if result is some(grown) {
-    grown.count == moments.count + count and draw_sample.calls.size == count
+    grown.count == moments.count + count
+      and draw_sample.calls.size == count
+      and identical(grown, moments.plus_all(drawn()))
   }
 
-  claim before Moments.add(_, value) { last draw_sample returned drawn and identical(drawn, value) }
+  claim before Moments.add(_, value) {
+    last draw_sample returned sample and identical(sample, value)
+  }
 
   var so_far = moments
   for _ in 0..count {
+    invariant identical(so_far, moments.plus_all(drawn()))
+
+    spec earlier = drawn()
     so_far.add(draw_sample(grid, simulate))
+    prove identical(drawn()[..earlier.size], earlier)
     if not so_far.is_finite() { return none }
   }
 
@@ -108,3 +134,6 @@ fn with_samples(moments: Moments, count: Int, grid: Grid, simulate: fn(Grid) -> 
 
 // Every sample is drawn here, so that claims can count them.
 internal fn draw_sample(grid: Grid, simulate: fn(Grid) -> F64) -> F64 { simulate(grid) }
+
+// The samples that a call has drawn so far, in order.
+spec fn drawn() -> [F64] { draw_sample.calls.map(call => call.result else F64.nan()) }

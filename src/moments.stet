@@ -26,3 +26,16 @@ pub fn Moments.variance(self) -> F64 {
 
 // This is false once a value was infinite or NaN, or so far from the others that its square was.
 pub fn Moments.is_finite(self) -> Bool { @mean.is_finite() and @squared_deviations.is_finite() }
+
+// What these moments become when `add` is given each of `values` in turn.
+pub spec fn Moments.plus_all(self, values: [F64]) -> Moments {
+  last = values.last() else return self
+  @plus_all(values[..values.size - 1]).plus(last)
+}
+
+// This is `add` in a form that a claim can call.
+fn Moments.plus(self, value: F64) -> Moments {
+  var next = self
+  next.add(value)
+  next
+}

@@ -34,6 +34,19 @@ pub fn summarize(ladder: Ladder, weak_order: WeakOrder) -> Report {
   claim result.steps == ladder.steps
   claim result.steps == result.levels.sum(level => level.samples * level.steps_per_sample)
 
+  // The table shows each level's own average, and the estimate leaves none out.
+  claim result.levels.size == ladder.rungs.size
+  claim every i, rung in ladder.rungs {
+    row = result.levels[i]
+    row.steps_per_path == rung.grid.fine_steps()
+      and row.steps_per_sample == rung.cost
+      and row.samples == rung.moments.count
+      and identical(row.mean, rung.moments.mean)
+      and identical(row.variance, rung.moments.variance())
+  }
+
+  claim identical(result.estimate, result.levels.sum(level => level.mean))
+
   levels = ladder.rungs.map(level_of)
   Report {
     estimate: levels.sum(level => level.mean),

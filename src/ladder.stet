@@ -60,7 +60,13 @@ pub fn Ladder.new(coarsest_steps: Steps, budget: Int) -> Ladder {
 
 pub fn Ladder.steps_left(self) -> Int { @budget - @steps }
 
+pub spec fn Ladder.samples(self) -> Int { @rungs.sum(rung => rung.moments.count) }
+
 pub fn Ladder.add_level(edit self) {
+  claim @budget == old @budget and @steps == old @steps and @samples() == (old self).samples()
+  claim @rungs.size == old @rungs.size + 1
+  claim @rungs[@rungs.size - 1].cost == 3 * (old @rungs)[@rungs.size - 2].grid.fine_steps()
+
   finest = @rungs[@rungs.size - 1].grid
   @rungs.push(Rung.new(:pair(finest.fine_steps())))
 }
@@ -95,6 +101,7 @@ pub fn Ladder.sample(edit self, level: Int, wanted: Int, simulate: fn(Grid) -> F
 
   claim if fails { not rung.moments.plus_all(drawn()).is_finite() }
 
+  claim if succeeds { @samples() == (old self).samples() + draw_sample.calls.size }
   claim @budget == old @budget and @steps >= old @steps
   claim if succeeds and wanted >= 1 and rung.cost <= old @steps_left() { @steps > old @steps }
 

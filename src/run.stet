@@ -1,7 +1,7 @@
 // Takes a run from its pilot samples to its report.
 
 import ./ladder { Grid, Ladder, draw_sample }
-import ./plan { Goal, next_move }
+import ./plan { Count, Goal, next_move }
 import ./report { Report, summarize }
 
 // A run starts with level 0 and the two corrections that it takes to estimate the bias.
@@ -46,20 +46,13 @@ pub fn to_goal(goal: Goal, simulate: fn(Grid) -> F64) -> Report {
 
   var ladder = pilot(goal, simulate)
   loop {
-    invariant draw_sample.calls.size == ladder.rungs.sum(rung => rung.moments.count)
+    invariant draw_sample.calls.size == ladder.samples()
     invariant ladder.budget == goal.budget
     decreases ladder.steps_left()
 
     report = summarize(ladder, goal.weak_order)
     match next_move(report, goal) {
-      :sample(counts) => for level, count in counts {
-        invariant ladder.budget == goal.budget and ladder.steps >= report.steps
-        invariant ladder.steps > report.steps or every i in 0..level { counts[i] == 0 }
-        invariant ladder.rungs.size == counts.size
-        invariant every i, rung in ladder.rungs { rung.cost == report.levels[i].steps_per_sample }
-
-        ladder.sample(level, count, simulate)
-      }
+      :sample(counts) => sample_levels(edit ladder, counts, simulate)
       :add_level(count) => {
         ladder.add_level()
         ladder.sample(ladder.rungs.size - 1, count, simulate)
@@ -74,13 +67,48 @@ pub fn to_goal(goal: Goal, simulate: fn(Grid) -> F64) -> Report {
 }
 
 fn pilot(goal: Goal, simulate: fn(Grid) -> F64) -> Ladder {
+  claim (fails BudgetTooSmall) == (goal.budget < 10 * goal.coarsest_steps * goal.pilot_samples)
+  claim if succeeds {
+    result.budget == goal.budget and draw_sample.calls.size == result.samples()
+  }
+
   room = goal.budget / first_levels_cost / goal.coarsest_steps
   if room < goal.pilot_samples { fail BudgetTooSmall {} }
 
   var ladder = Ladder.new(goal.coarsest_steps, goal.budget)
   for _ in 1..first_levels { ladder.add_level() }
-  for level in 0..first_levels { ladder.sample(level, goal.pilot_samples, simulate) }
+  sample_levels(edit ladder, [goal.pilot_samples; first_levels], simulate)
   ladder
+}
+
+// Adds so many samples to each level, or as many as the budget has room for.
+fn sample_levels(edit ladder: Ladder, counts: [Count], simulate: fn(Grid) -> F64) {
+  require counts.size == ladder.rungs.size
+
+  spec was = old ladder
+
+  claim ladder.budget == was.budget
+  claim if succeeds { ladder.samples() == was.samples() + draw_sample.calls.size }
+  claim if succeeds { ladder.steps > was.steps or buys_nothing(was, counts) }
+
+  for level, count in counts {
+    invariant ladder.budget == was.budget and ladder.rungs.size == was.rungs.size
+    invariant ladder.samples() == was.samples() + draw_sample.calls.size
+    invariant ladder.steps >= was.steps
+    invariant every i, rung in ladder.rungs { rung.cost == was.rungs[i].cost }
+    invariant ladder.steps > was.steps or buys_nothing(was, counts[..level])
+
+    ladder.sample(level, count, simulate)
+  }
+}
+
+// None of these counts asks for a sample that the budget has room for.
+spec fn buys_nothing(ladder: Ladder, counts: [Count]) -> Bool {
+  require counts.size <= ladder.rungs.size
+
+  every i, count in counts {
+    count == 0 or ladder.rungs[i].cost > ladder.budget - ladder.steps
+  }
 }
 
 spec fn is_within(report: Report, tolerance: F64) -> Bool {

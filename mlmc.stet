@@ -9,7 +9,7 @@ import ./src/ladder
 import ./src/paths { draws }
 import ./src/plan
 import ./src/report
-import ./src/run
+import ./src/run { accounts_for, is_within }
 import ./src/samples { is_sample }
 
 pub type Goal = plan.Goal
@@ -39,12 +39,51 @@ pub fn estimate(
   goal: Goal,
   normal: fn() -> F64,
 ) -> Report fails BudgetTooSmall | OutOfBudget | NotFinite {
+  claim if succeeds {
+    is_within(result, goal.tolerance) and accounts_for(result, goal.budget)
+  }
+
+  claim if fails OutOfBudget(failure) {
+    not is_within(failure.report, goal.tolerance) and accounts_for(failure.report, goal.budget)
+  }
+
+  claim (fails BudgetTooSmall) == (goal.budget < 10 * goal.coarsest_steps * goal.pilot_samples)
+  claim terminates
+
+  // It makes one run of a system of one variable, and returns that run's report as it is.
+  claim before estimate_system(duration: span, goal: given) {
+    identical(span, duration) and identical(given, goal)
+  }
+
+  claim estimate_system.calls.size == 1
+  claim if succeeds {
+    last estimate_system returned found and identical(result, found)
+  }
+
+  claim if fails OutOfBudget(failure) {
+    every estimate_system failed problem {
+      problem is OutOfBudget(found) and identical(failure, found)
+    }
+  }
+
   estimate_system<1, 1>(
     [start],
     duration,
-    (time, state) => [drift(time, state[0])],
-    (time, state) => [[noise(time, state[0])]],
-    state => outcome(state[0]),
+    (time, state) => {
+      claim identical(result[0], drift(time, state[0]))
+
+      [drift(time, state[0])]
+    },
+    (time, state) => {
+      claim identical(result[0][0], noise(time, state[0]))
+
+      [[noise(time, state[0])]]
+    },
+    state => {
+      claim identical(result, outcome(state[0]))
+
+      outcome(state[0])
+    },
     goal,
     normal,
   )
@@ -61,6 +100,25 @@ pub fn estimate_system<n, m>(
   goal: Goal,
   normal: fn() -> F64,
 ) -> Report fails BudgetTooSmall | OutOfBudget | NotFinite {
+  claim if succeeds {
+    is_within(result, goal.tolerance) and accounts_for(result, goal.budget)
+  }
+
+  claim if fails OutOfBudget(failure) {
+    not is_within(failure.report, goal.tolerance) and accounts_for(failure.report, goal.budget)
+  }
+
+  claim (fails BudgetTooSmall) == (goal.budget < 10 * goal.coarsest_steps * goal.pilot_samples)
+  claim terminates
+
+  // It makes one run toward the caller's goal, and returns that run's report as it is.
+  claim run.to_goal.calls.size == 1
+  claim before run.to_goal(given, _) { identical(given, goal) }
+  claim if succeeds { last run.to_goal returned found and identical(result, found) }
+  claim if fails OutOfBudget(failure) {
+    every run.to_goal failed problem { problem is OutOfBudget(found) and identical(failure, found) }
+  }
+
   run.to_goal(goal, grid => {
     // Each sample is of the caller's equation, on the grid that the run asked and paid for.
     claim paths.step.calls.size == grid.cost()

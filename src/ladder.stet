@@ -142,5 +142,9 @@ fn with_samples(moments: Moments, count: Int, grid: Grid, simulate: fn(Grid) -> 
 // Every sample is drawn here, so that claims can count them.
 internal fn draw_sample(grid: Grid, simulate: fn(Grid) -> F64) -> F64 { simulate(grid) }
 
+pub proof fn draw_sample_changes_nothing(grid: Grid, simulate: fn(Grid) -> F64) {
+  claim identical(draw_sample(grid, simulate), simulate(grid))
+}
+
 // The samples that a call has drawn so far, in order.
 spec fn drawn() -> [F64] { draw_sample.calls.map(call => call.result else F64.nan()) }

@@ -132,6 +132,10 @@ fn increment<m>(dt: F64, normal: fn() -> F64) -> [F64; m] {
 // Every normal number is drawn here, so that claims can name them.
 fn draw_normal(normal: fn() -> F64) -> F64 { normal() }
 
+pub proof fn draw_normal_changes_nothing(number: F64) {
+  claim identical(draw_normal(() => number), number)
+}
+
 // The normal numbers that a call has drawn so far, in order.
 pub spec fn draws() -> [F64] { draw_normal.calls.map(call => call.result else F64.nan()) }
 

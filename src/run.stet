@@ -111,12 +111,12 @@ spec fn buys_nothing(ladder: Ladder, counts: [Count]) -> Bool {
   }
 }
 
-spec fn is_within(report: Report, tolerance: F64) -> Bool {
+pub spec fn is_within(report: Report, tolerance: F64) -> Bool {
   report.sampling_error <= tolerance / 2.0.sqrt() and report.bias <= tolerance / 2.0.sqrt()
 }
 
 // The table counts every sample that was drawn, and their steps fit the budget.
-spec fn accounts_for(report: Report, budget: Int) -> Bool {
+pub spec fn accounts_for(report: Report, budget: Int) -> Bool {
   draw_sample.calls.size == report.levels.sum(level => level.samples)
     and report.steps == report.levels.sum(level => level.samples * level.steps_per_sample)
     and report.steps <= budget

@@ -121,7 +121,7 @@ pub fn estimate_system<n, m>(
 
   run.to_goal(goal, grid => {
     // Each sample is of the caller's equation, on the grid that the run asked and paid for.
-    claim paths.step.calls.size == grid.cost()
+    claim grid.is_charged(paths.step.calls.size)
     claim is_sample(result, grid, draws(), start, duration, drift, noise, outcome)
 
     samples.simulate(grid, start, duration, drift, noise, outcome, normal)

@@ -23,9 +23,17 @@ pub fn Grid.cost(self) -> Steps {
   }
 }
 
+// Says that one sample of this grid is charged so many steps.
+pub spec fn Grid.is_charged(self, charge: Int) -> Bool {
+  match self {
+    :single(steps) => charge == steps
+    :pair(coarse_steps) => charge == coarse_steps + 2 * coarse_steps
+  }
+}
+
 // One level's samples, and the steps that each of them costs.
 pub type Rung { pub readonly grid: Grid, pub readonly cost: Steps, pub readonly moments: Moments }
-  claim @cost == @grid.cost()
+  claim @grid.is_charged(@cost)
 
 fn Rung.new(grid: Grid) -> Rung { Rung { grid, cost: grid.cost(), moments: Moments.new() } }
 

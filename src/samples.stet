@@ -2,7 +2,7 @@
 
 import ./euler { coarse_path_end, path_end }
 import ./ladder { Grid }
-import ./paths { Matrix, draws }
+import ./paths { Matrix }
 
 pub fn simulate<n, m>(
   grid: Grid,
@@ -14,8 +14,7 @@ pub fn simulate<n, m>(
   normal: fn() -> F64,
 ) -> F64 {
   // A sample takes just the steps that its level is charged for.
-  claim paths.step.calls.size == grid.cost()
-  claim is_sample(result, grid, draws(), start, duration, drift, noise, outcome)
+  claim grid.is_charged(paths.step.calls.size)
 
   match grid {
     :single(steps) => score(paths.single(start, duration, steps, drift, noise, normal), outcome)

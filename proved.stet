@@ -1,0 +1,51 @@
+// A claim is only proved for the functions that some code passes. Where `normal` is just a
+// parameter, the prover takes it to give the same number every time, and then noise that's used
+// twice would pass for fresh. These calls have the claims proved for any run of numbers.
+
+import ./mlmc { Goal, Report, TimeSpan, estimate, estimate_system }
+
+pub fn with_any_draws(
+  start: F64,
+  duration: TimeSpan,
+  drift: fn(F64, F64) -> F64,
+  noise: fn(F64, F64) -> F64,
+  outcome: fn(F64) -> F64,
+  goal: Goal,
+  edit numbers: List<F64>,
+) -> Report {
+  estimate(start, duration, drift, noise, outcome, goal, () => next_of(edit numbers))
+}
+
+pub fn system_with_any_draws<n, m>(
+  start: [F64; n],
+  duration: TimeSpan,
+  drift: fn(F64, [F64; n]) -> [F64; n],
+  noise: fn(F64, [F64; n]) -> [[F64; m]; n],
+  outcome: fn([F64; n]) -> F64,
+  goal: Goal,
+  edit numbers: List<F64>,
+) -> Report {
+  estimate_system(start, duration, drift, noise, outcome, goal, () => next_of(edit numbers))
+}
+
+// The budget and the counts have to hold even if no function gives the same answer twice.
+pub fn with_any_answers(
+  start: F64,
+  duration: TimeSpan,
+  goal: Goal,
+  edit answers: Answers,
+) -> Report {
+  estimate(
+    start,
+    duration,
+    (_, _) => next_of(edit answers.drift),
+    (_, _) => next_of(edit answers.noise),
+    _ => next_of(edit answers.outcome),
+    goal,
+    () => next_of(edit answers.normal),
+  )
+}
+
+pub data Answers { drift: List<F64>, noise: List<F64>, outcome: List<F64>, normal: List<F64> }
+
+fn next_of(edit numbers: List<F64>) -> F64 { numbers.pop() else 0.0 }

@@ -34,6 +34,15 @@ test "a bias that may be noise is measured again before a level is added" {
   expect next_move(report, goal) is :add_level(_)
 }
 
+// At order 1/2, the finest level's noise counts for 1 / (√2 - 1) times as much in the bias.
+test "at a lower weak order, it takes more samples to believe a bias" {
+  slower = Goal { ..goal, weak_order: 0.5 }
+  var report = report_with(0.9, 2.0, 1000)
+  report.levels[1].variance = 200.0
+  expect next_move(report, goal) is :add_level(_)
+  expect next_move(report, slower) == :sample([263, 1000])
+}
+
 test "a round only halves the variance, however far off the goal is" {
   expect next_move(report_with(1e6, 0.0, 1000), goal) is :sample([1000..=1001, 0])
 }

@@ -17,6 +17,29 @@ test "levels are added until the bias is within its share, and no further" {
   expect report.estimate == 1.0 / F64(finest)
 }
 
+// Here paths of n steps have a mean outcome of 1 / n^order, and the bias's share is 0.141.
+test "a lower weak order takes more levels to bring the bias within its share" {
+  (order, finest) = each((0.75, 16), (0.5, 64), (0.25, 4096))
+  goal = Goal { tolerance: 0.2, budget: 1_000_000, pilot_samples: 2, weak_order: order }
+  report = to_goal(goal, grid => match grid {
+    :single(steps) => F64(steps).pow(-order)
+    :pair(steps) => F64(2 * steps).pow(-order) - F64(steps).pow(-order)
+  })
+
+  expect report.levels.last()?.steps_per_path == finest
+  expect report.bias.is_near(report.estimate, 1e-12)
+}
+
+test "at any weak order, the noise in the bias is about a third of the sampling error" {
+  order = each(1.0, 0.75, 0.5)
+  var rng = random.new(1)
+  goal = Goal { tolerance: 0.2, budget: 10_000_000, pilot_samples: 100, weak_order: order }
+  report = to_goal(goal, grid => rng.normal() * if grid is :single(_) { 30.0 } else { 1.5 })
+  finest = report.levels[report.levels.size - 1]
+  bias_noise = finest.standard_error() / (2.0.pow(order) - 1.0)
+  expect (bias_noise / report.sampling_error).is_near(1.0 / 3.0, 0.02)
+}
+
 test "the budget has to cover the pilot" {
   expect to_goal(Goal { tolerance: 1.0, budget: 40_000 }, _ => 0.0).steps == 40_000
 
@@ -48,10 +71,18 @@ test "a run keeps the rules, however it ends" (
   precision: u8,
   bias: i8,
   spread: u8,
+  eighths: Small,
 ) {
   pilot_samples = pilot_size + 1
   budget = 10 * coarsest_steps * pilot_samples + spare
-  goal = Goal { tolerance: 50.0 / (1.0 + F64(precision)), budget, coarsest_steps, pilot_samples }
+  goal = Goal {
+    tolerance: 50.0 / (1.0 + F64(precision)),
+    budget,
+    coarsest_steps,
+    pilot_samples,
+    weak_order: F64(eighths) / 8.0,
+  }
+
   var rng = random.new(seed), seen = Map<Int, List<F64>>(), is_met = true
   report = to_goal(goal, grid => {
     value = sample_of(grid, F64(bias), F64(spread), edit rng)

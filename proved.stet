@@ -3,6 +3,8 @@
 // twice would pass for fresh. These calls have the claims proved for any run of numbers.
 
 import ./mlmc { Goal, Report, TimeSpan, estimate, estimate_system }
+import ./src/ladder { Ladder }
+import ./src/samples
 
 pub fn with_any_draws(
   start: F64,
@@ -49,3 +51,20 @@ pub fn with_any_answers(
 pub data Answers { drift: List<F64>, noise: List<F64>, outcome: List<F64>, normal: List<F64> }
 
 fn next_of(edit numbers: List<F64>) -> F64 { numbers.pop() else 0.0 }
+
+// Memory can't grow with a level's samples or their steps, since taking them allocates nothing. The
+// claim is here so that callers' own functions stay free to allocate.
+pub fn sample_without_allocating<n, m>(
+  edit ladder: Ladder,
+  level: Int,
+  count: Int,
+  start: [F64; n],
+  duration: TimeSpan,
+  strengths: [[F64; m]; n],
+) {
+  claim never allocates
+
+  ladder.sample(level, count, grid => {
+    samples.simulate(grid, start, duration, (_, x) => x, (_, _) => strengths, _ => 1.0, () => 1.0)
+  })
+}

@@ -28,8 +28,12 @@ pub fn single<n, m>(
     invariant identical(state, walk(start, dt, increments<m>(draws(), index, dt), drift, noise))
 
     spec earlier = increments<m>(draws(), index, dt)
-    state = step(state, F64(index) * dt, dt, increment<m>(dt, normal), drift, noise)
-    prove identical(increments<m>(draws(), index + 1, dt)[..index], earlier)
+    dw = increment<m>(dt, normal)
+    state = step(state, F64(index) * dt, dt, dw, drift, noise)
+
+    // The new draws add this step's noise, and leave that of the earlier steps as it was.
+    spec now = increments<m>(draws(), index + 1, dt)
+    prove identical(now[..index], earlier) and identical(now[index], dw)
   }
 
   state

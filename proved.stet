@@ -54,17 +54,10 @@ fn next_of(edit numbers: List<F64>) -> F64 { numbers.pop() else 0.0 }
 
 // Memory can't grow with a level's samples or their steps, since taking them allocates nothing. The
 // claim is here so that callers' own functions stay free to allocate.
-pub fn sample_without_allocating<n, m>(
-  edit ladder: Ladder,
-  level: Int,
-  count: Int,
-  start: [F64; n],
-  duration: TimeSpan,
-  strengths: [[F64; m]; n],
-) {
+pub fn sample_without_allocating(edit ladder: Ladder, level: Int, count: Int, start: [F64; 2]) {
   claim never allocates
 
   ladder.sample(level, count, grid => {
-    samples.simulate(grid, start, duration, (_, x) => x, (_, _) => strengths, _ => 1.0, () => 1.0)
+    samples.simulate(grid, start, 1.0, (_, x) => x, (_, x) => [x, x], x => x[0], () => 1.0)
   })
 }

@@ -128,6 +128,9 @@ fn with_samples(moments: Moments, count: Int, grid: Grid, simulate: fn(Grid) -> 
     grown.count == moments.count + count
       and draw_sample.calls.size == count
       and identical(grown, moments.plus_all(drawn()))
+      and every draw_sample returned value { value.is_finite() }
+  } else {
+    not moments.plus_all(drawn()).is_finite()
   }
 
   claim before Moments.add(_, value) {
@@ -137,6 +140,7 @@ fn with_samples(moments: Moments, count: Int, grid: Grid, simulate: fn(Grid) -> 
   var so_far = moments
   for _ in 0..count {
     invariant identical(so_far, moments.plus_all(drawn()))
+    invariant every draw_sample returned value { value.is_finite() }
 
     spec earlier = drawn()
     so_far.add(draw_sample(grid, simulate))

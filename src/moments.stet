@@ -12,6 +12,7 @@ pub fn Moments.new() -> Moments { Moments {} }
 
 pub fn Moments.add(edit self, value: F64) {
   claim @count == old @count + 1
+  claim value.is_finite() or not @is_finite()
 
   @count += 1
   deviation = value - @mean

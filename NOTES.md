@@ -4,6 +4,7 @@
 - The spec doesn't say what bias's share of the tolerance is. The tolerance is taken as a root mean square error, and split evenly: sampling error and bias may each be tolerance / √2.
 - It doesn't say what happens when the budget runs out first. The call fails, and the failure carries the report so far, so that a missed tolerance can't be overlooked.
 - It doesn't say what becomes of a sample that is infinite or NaN, which can be neither averaged nor discarded. The call fails.
+- It doesn't say whether a run should succeed when all its samples agree. It does, with errors of 0, since an equation with no noise looks just the same as a rare outcome that the pilot missed. Rule 6 leaves that case to the caller.
 
 ## Rules that must always hold
 1. A coarse path feels the same noise as its fine partner, summed in pairs.
@@ -11,7 +12,11 @@
 3. No sample is discarded for its value.
 4. A finer level is added only when the estimated bias exceeds its share of the tolerance.
 5. A run succeeds only if its sampling error and its bias are both within their shares.
-6. The error figures are honest: over many runs, the estimates are about that close to the truth.
+6. The error figures are honest: over many runs, the estimates are about that close to the truth. They come from the samples alone, so this stops where the goal doesn't suit the problem, and a run can then succeed and be far off. It has to hold whenever:
+   - a step of level 0 is short beside the equation's fastest change,
+   - the pilot has about 100 of the outcomes that matter, however rare or large those are, and
+   - the bias shrinks at least as fast as `weak_order` says.
+7. The levels cancel: each coarse path takes its steps at exactly the times of the fine path of the level before it.
 
 ## Other rules
 - The same random numbers give the same report. A pair draws one number for each source of noise at each fine step, and none for its coarse path.

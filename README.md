@@ -65,11 +65,17 @@ Those are the report's fields `estimate`, `sampling_error`, `bias`, `steps` and 
 | `OutOfBudget { report }` | The budget ran out before the tolerance was met. The report has the estimate so far, and its errors. |
 | `NotFinite { level }` | A path or an outcome was infinite or NaN, or a variance overflowed. |
 
-The errors are estimates and not bounds, so a good run misses by more than the tolerance up to a third of the time. The table shows when a default doesn't suit your problem:
+The errors are estimates and not bounds, so a good run misses by more than the tolerance up to a third of the time. They're only honest if the goal suits the problem. If it doesn't, a run can succeed and be far off:
 
-- **Huge variances, or `NotFinite`:** the coarse steps are probably unstable. Raise `coarsest_steps` until a step is short beside the equation's fastest change. A change that all of the first three levels step over isn't seen at all.
-- **A variance of 0 at level 0:** the pilot may have missed a rare outcome, and then both errors read 0. Raise `pilot_samples` until it would see dozens.
-- **Means that fall by less than half at each level:** lower `weak_order`, say to 0.5. That's likeliest where drift or noise isn't smooth.
+| The problem has | The table shows | Remedy |
+|-|-|-|
+| Steps that are unstable | Huge variances, or the run fails with `NotFinite` | Raise `coarsest_steps` until a step is short beside the equation's fastest change. |
+| A change that the first three levels all step over, such as a fast wave | **Nothing** | The same, such as 8 steps to a wave. |
+| A rare outcome | A variance of 0 at level 0 if the pilot missed it, and otherwise nothing | Raise `pilot_samples` until the pilot would see it about 100 times. |
+| A few outcomes that dwarf the rest | Nothing, in one run | The same, for those outcomes. |
+| Bias that shrinks slowly, as where drift or noise isn't smooth | Means that fall by less than half at each level | Lower `weak_order`, say to 0.5. |
+
+A pilot of only a few samples can misjudge any problem, so keep it to 100 or more.
 
 ## What's proved
 

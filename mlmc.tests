@@ -136,3 +136,41 @@ test "a drift that stops at the start of a step stops there at every level" {
 
   expect distance.estimate.is_near(0.75, 0.001)
 }
+
+// The next three tests show the signs that README.md gives of a goal that doesn't suit its problem.
+// test/remedies.stet tries the remedies.
+test "steps that are unstable show as huge variances" {
+  var rng = random.new(1)
+  goal = Goal { tolerance: 0.02, budget: 100_000 }
+  expect estimate(
+    2.0,
+    20.0,
+    (_, x) => -x,
+    (_, _) => 1.0,
+    x => x * x,
+    goal,
+    () => rng.normal(),
+  ) fails OutOfBudget(failure) and failure.report.levels[0].variance > 1e9
+}
+
+test "a pilot that misses a rare outcome shows as a variance of 0" {
+  var rng = random.new(1)
+  goal = Goal { tolerance: 1e-8, budget: 100_000 }
+  chance = estimate(
+    0.0,
+    1.0,
+    (_, _) => 0.0,
+    (_, _) => 1.0,
+    x => if x > 5.0 { 1.0 } else { 0.0 },
+    goal,
+    () => rng.normal(),
+  )
+  expect chance.levels[0].variance == 0.0
+}
+
+test "a weak order that's too high shows as means that fall by less than half" {
+  goal = Goal { tolerance: 0.06, budget: 100_000, pilot_samples: 2 }
+  area =
+    estimate(0.0, 1.0, (t, _) => 0.5 / (1.0 - t).sqrt(), (_, _) => 0.0, x => x, goal, () => 0.0)
+  for i in 2..area.levels.size { expect area.levels[i].mean > 0.6 * area.levels[i - 1].mean }
+}

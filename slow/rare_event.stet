@@ -1,10 +1,10 @@
 // The hardest case for the error figures: nearly all of a rare event's corrections are exactly
 // zero.
 
-import ../test/support/trials { d2, is_honest, normal_cdf, share }
+import ../test/support/trials { aiming_at, d2, is_honest, normal_cdf, share }
 
 fn main() -> u8 {
-  passed = is_honest("a 1% chance", normal_cdf(d2(164.0)), 0.0003, (goal, edit rng) => {
+  passed = is_honest("a 1% chance", normal_cdf(d2(164.0)), aiming_at(0.0003), (goal, edit rng) => {
     share(x => if x > 164.0 { 1.0 } else { 0.0 }, goal, edit rng)
   })
 

@@ -8,6 +8,9 @@ const runs = 200
 // A root mean square over 200 runs is itself uncertain by 5%, so this is three standard deviations.
 const slack = 1.15
 
+// The default goal, with a budget that's never reached.
+pub fn aiming_at(tolerance: Tolerance) -> Goal { Goal { tolerance, budget: 1_000_000_000 } }
+
 pub fn normal_cdf(x: F64) -> F64 { (-x / 2.0.sqrt()).erfc() / 2.0 }
 
 // Geometric Brownian motion from 100, with a drift of 5% and a volatility of 20%, after a year.
@@ -33,17 +36,17 @@ fn root_mean_square(reports: [Report], figure: fn(Report) -> F64) -> F64 {
 pub fn is_honest<E>(
   name: Str,
   exact: F64,
-  tolerance: Tolerance,
+  goal: Goal,
   solve: fn(Goal, edit Rng) -> Report fails E,
 ) -> Bool fails E {
   var reports = List<Report>()
   for run in 0..runs {
     var rng = random.stream(1, run)
-    reports.push(solve(Goal { tolerance, budget: 1_000_000_000 }, edit rng))
+    reports.push(solve(goal, edit rng))
   }
 
-  actual = root_mean_square(reports, report => report.estimate - exact) / tolerance
-  reported = root_mean_square(reports, report => report.total_error()) / tolerance
+  actual = root_mean_square(reports, report => report.estimate - exact) / goal.tolerance
+  reported = root_mean_square(reports, report => report.total_error()) / goal.tolerance
   steps = reports.sum(report => report.steps) / runs
   Console.print(
     "{name}: off by {actual.to_fixed(2)} tolerances, reported {reported.to_fixed(2)}, in {steps} steps"

@@ -70,7 +70,8 @@ pub fn pair<n, m>(
   for index in 0..coarse_steps {
     spec dws = increments<m>(draws(), 2 * index, half)
 
-    invariant draws().size == m * 2 * index
+    // Stating the counts keeps their proofs quick, beside the long ones about the paths.
+    invariant step.calls.size == 3 * index and draws().size == m * 2 * index
     invariant identical(states.fine, walk(start, half, dws, drift, noise))
     invariant identical(states.coarse, walk(start, dt, summed_in_pairs(dws), drift, noise))
 
@@ -79,6 +80,7 @@ pub fn pair<n, m>(
     second = increment<m>(half, normal)
     states = step_pair(states, index, dt, half, first, second, drift, noise)
 
+    // The new draws add this step's noise to each path, and leave the earlier steps' as it was.
     spec now = increments<m>(draws(), 2 * index + 2, half)
     prove identical(now[..2 * index + 1][..2 * index], earlier)
     prove identical(now[2 * index], first) and identical(now[2 * index + 1], second)
@@ -100,6 +102,8 @@ fn step_pair<n, m>(
   drift: fn(F64, [F64; n]) -> [F64; n],
   noise: fn(F64, [F64; n]) -> Matrix<n, m>,
 ) -> Pair<n> {
+  claim step.calls.size == 3 and draw_normal never called
+
   // Each path goes on from its own state, and the coarse one feels the sum of the fine one's noise.
   spec middle = step(states.fine, F64(2 * index) * half, half, first, drift, noise)
   spec both = summed(first, second)

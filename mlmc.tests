@@ -96,6 +96,17 @@ test "a number that isn't finite fails the run, wherever it comes from" {
   ) fails NotFinite { level: 0 }
 }
 
+test "a goal and a duration are held to their ranges" {
+  for bad in [-1e-300, F64.infinity(), F64.nan()] {
+    expect Tolerance.of(bad) is none and TimeSpan.of(bad) is none and WeakOrder.of(bad) is none
+  }
+
+  expect Tolerance.of(1e-150) is not none and Tolerance.of(9e-151) is none
+  expect WeakOrder.of(0.0) is none and WeakOrder.of(1.0.nextafter(2.0)) is none
+  expect PilotSamples.of(2) is not none and PilotSamples.of(1) is none
+  expect Steps.of(1) is not none and Steps.of(0) is none
+}
+
 test "in no time, nothing moves" {
   goal = Goal { tolerance: 1e-150, budget: Int.max_value() }
   still = estimate(3.0, 0.0, (_, x) => x, (_, x) => x, x => x * x, goal, () => 1.0)

@@ -40,6 +40,13 @@ test "at any weak order, the noise in the bias is about a third of the sampling 
   expect (bias_noise / report.sampling_error).is_near(1.0 / 3.0, 0.02)
 }
 
+test "every level gets the whole of a large pilot, even one that's added later" {
+  var rng = random.new(1)
+  goal = Goal { tolerance: 0.05, budget: 1_000_000, pilot_samples: 3000 }
+  report = to_goal(goal, grid => sample_of(grid, 1.0, 0.0, edit rng))
+  expect report.levels.map(level => level.samples) == [3000, 3000, 3000, 3000]
+}
+
 test "the budget has to cover the pilot" {
   expect to_goal(Goal { tolerance: 1.0, budget: 40_000 }, _ => 0.0).steps == 40_000
 
@@ -98,6 +105,7 @@ test "a run keeps the rules, however it ends" (
   expect is_met or budget - report.steps < pilot_samples * next_cost
 
   expect report.steps <= budget
+  expect report.levels.all(level => level.samples >= pilot_samples)
   expect is_met == (max(report.sampling_error, report.bias) <= goal.tolerance / 2.0.sqrt())
   expect report.levels.map(level => Int(level.steps_per_path)) == seen.keys()
   for i, values in seen.values() {

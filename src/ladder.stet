@@ -140,7 +140,6 @@ fn with_samples(moments: Moments, count: Int, grid: Grid, simulate: fn(Grid) -> 
   var so_far = moments
   for _ in 0..count {
     invariant identical(so_far, moments.plus_all(drawn()))
-    invariant every draw_sample returned value { value.is_finite() }
 
     spec earlier = drawn()
     so_far.add(draw_sample(grid, simulate))

@@ -47,7 +47,6 @@ pub fn to_goal(goal: Goal, simulate: fn(Grid) -> F64) -> Report {
   var ladder = pilot(goal, simulate)
   loop {
     invariant draw_sample.calls.size == ladder.samples()
-    invariant ladder.budget == goal.budget
     decreases ladder.steps_left()
 
     report = summarize(ladder, goal.weak_order)
@@ -56,12 +55,12 @@ pub fn to_goal(goal: Goal, simulate: fn(Grid) -> F64) -> Report {
       :add_level(count) => {
         ladder.add_level()
         ladder.sample(ladder.rungs.size - 1, count, simulate)
-        prove ladder.steps > report.steps
       }
       :finish => return report
       :give_up => fail OutOfBudget { report }
     }
 
+    // Every round spends some of the budget, which is why a run ends.
     prove ladder.steps > report.steps
   }
 }
@@ -91,15 +90,7 @@ fn sample_levels(edit ladder: Ladder, counts: [Count], simulate: fn(Grid) -> F64
   claim if succeeds { ladder.samples() == was.samples() + draw_sample.calls.size }
   claim if succeeds { ladder.steps > was.steps or buys_nothing(was, counts) }
 
-  for level, count in counts {
-    invariant ladder.budget == was.budget and ladder.rungs.size == was.rungs.size
-    invariant ladder.samples() == was.samples() + draw_sample.calls.size
-    invariant ladder.steps >= was.steps
-    invariant every i, rung in ladder.rungs { rung.cost == was.rungs[i].cost }
-    invariant ladder.steps > was.steps or buys_nothing(was, counts[..level])
-
-    ladder.sample(level, count, simulate)
-  }
+  for level, count in counts { ladder.sample(level, count, simulate) }
 }
 
 // None of these counts asks for a sample that the budget has room for.

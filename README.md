@@ -79,22 +79,38 @@ A pilot of only a few samples can misjudge any problem, so keep it to 100 or mor
 
 ## What's proved
 
-- The steps counted in a report never exceed the budget, whether or not the tolerance was met, and they're the total of its table.
-- A single path takes just its steps, and a pair takes three for each coarse step.
-- Each step of a coarse path is given the sum of the noise that its partner's two steps were given.
+Of a run:
+
+- The steps counted in its report never exceed the budget, whether or not the tolerance was met, and they're the total of its table.
+- The table counts every sample that was drawn. Each is drawn with its level's steps, and goes unchanged into that level's averaging and no other. The estimate is the sum of the levels' means.
 - Each level's coarse path has as many steps as the fine path of the level before it.
-- The table counts every sample that was drawn, and a sample goes into the averaging unchanged.
 - After the first three, a level is added only when the estimated bias exceeds its share.
 - A run that succeeds has both estimated errors within their shares, and one that's out of budget doesn't. A budget is refused exactly when it can't pay for the pilots.
-- A run comes to an end, if your functions do.
+- It comes to an end, if your functions do.
 
-The proofs about paths are for a few sizes of system, including the one that `estimate` uses. Those about noise and about ending assume that your functions change nothing. The proofs about a whole run are also checked with the demo's functions and its random numbers.
+Of each sample:
+
+- It takes just the steps that its level is charged for it.
+- It's your `outcome` at the end of a path, however large, or the fine path's outcome minus the coarse one's. If even one variable ends up infinite or NaN, that path's outcome is NaN, and a level fails on any sample that isn't finite.
+- Its paths follow Euler's method, bit for bit as [src/euler.stet](src/euler.stet) states it. Each step has the right time and the state that the last one left.
+- A single or fine path gets new numbers from `normal` at each step. A coarse path draws none, and feels its partner's noise summed in pairs.
+
+The compiler also checks, for a system of two variables, that sampling a level allocates no memory beyond what your functions do.
+
+### Where the proofs stop
+
+- They're for the calls in [proved.stet](proved.stet), the demo and the scripts. Those cover any random numbers, but only a few sizes of system, including the one that `estimate` uses.
+- Those about a path's end, a sample's value and a run's ending assume that `drift`, `noise` and `outcome` change nothing.
+- The one-line helpers that hand on a random number or a sample are only proved to leave it alone when its source changes nothing.
+- They don't rule out a panic, or a run that fails when it could have met its goal.
 
 ## What's only tested
 
-- The arithmetic: Euler's step, means and variances, the two error figures, and where samples go.
-- That the counted steps are the calls that `drift` really gets, and that a whole pair equals two separate paths.
-- That a run gives up only when its budget is nearly spent.
-- That the error figures are honest. Five problems with known answers are each solved 200 times, by test/accuracy.stet and slow/rare_event.stet. The errors made have to be within 15% of those reported.
+- The arithmetic of means and variances, the two error figures, and where samples go, at weak orders of 1 and less.
+- That the counted steps are the calls that `drift` gets over a whole run. The proofs cover each sample's steps and the table's total, but not that no step is taken outside a sample.
+- That `estimate` passes on `start` as it is, and that both functions pass on `normal` as it is.
+- That every level gets its pilot, and that a run gives up only when its budget is nearly spent.
+- That a whole run's memory doesn't grow, with over ten million samples or steps in a path (test/memory.stet).
+- That the error figures are honest, when the goal suits the problem. Eleven problems with known answers are each solved 200 times, and the errors made have to be within 15% of those reported. test/remedies.stet has one for each remedy above, and test/accuracy.stet and slow/rare_event.stet have the rest.
 
 The ranges of the goal's fields and of `duration`, and that each sample is finite, are checked at run time.

@@ -82,7 +82,7 @@ A pilot of only a few samples can misjudge any problem, so keep it to 100 or mor
 Of a run:
 
 - The steps counted in its report never exceed the budget, whether or not the tolerance was met, and they're the total of its table.
-- The table counts every sample that was drawn. Each is drawn with its level's steps, and goes unchanged into that level's averaging and no other. The estimate is the sum of the levels' means.
+- The table counts every sample that was drawn. Each is asked for with its level's steps, and once drawn goes unchanged into that level's averaging and no other. The estimate is the sum of the levels' means.
 - Each level's coarse path has as many steps as the fine path of the level before it.
 - After the first three, a level is added only when the estimated bias exceeds its share.
 - A run that succeeds has both estimated errors within their shares, and one that's out of budget doesn't. A budget is refused exactly when it can't pay for the pilots.
@@ -107,7 +107,7 @@ The compiler also checks, for a system of two variables, that sampling a level a
 ## What's only tested
 
 - The arithmetic of means and variances, the two error figures, and where samples go, at weak orders of 1 and less.
-- That the counted steps are the calls that `drift` gets over a whole run. The proofs cover each sample's steps and the table's total, but not that no step is taken outside a sample.
+- The join between the proofs of a run and those of a sample: that a run calls the sampling function once for each sample that it counts, and changes neither the steps that it asks for nor the answer. Tests compare a report's steps with the calls that `drift` gets, and repeat a run in huge and tiny units.
 - That `estimate` passes on `start` as it is, and that both functions pass on `normal` as it is.
 - That every level gets its pilot, and that a run gives up only when its budget is nearly spent.
 - That a whole run's memory doesn't grow, with over ten million samples or steps in a path (test/memory.stet).

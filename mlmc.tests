@@ -80,6 +80,22 @@ test "an outcome of any size is averaged as it is, in a path or a correction" {
   }
 }
 
+fn mean_square_in(unit: F64) -> Report {
+  var rng = random.new(1)
+  goal = Goal { tolerance: 0.01 * unit.abs(), budget: 10_000_000, coarsest_steps: 1 }
+  estimate(2.0, 1.0, (_, x) => -x, (_, _) => 1.0, x => unit * x * x, goal, () => rng.normal())
+}
+
+// A power of two scales without rounding, so any limit on a sample's size would show.
+test "a change of units changes nothing else, in later rounds and added levels too" {
+  unit = each(1.0, -1.0) * 2.0.powi(each(300, -300))
+  plain = mean_square_in(1.0)
+  expect plain.levels.size > 3 and plain.levels[0].samples > 1000
+  expect mean_square_in(unit).levels == plain.levels.map(level => {
+    Level { ..level, mean: unit * level.mean, variance: unit * unit * level.variance }
+  })
+}
+
 test "a number that isn't finite fails the run, wherever it comes from" {
   var inputs = [1.0; 5]
   inputs[each(0..5)] = each(F64.nan(), F64.infinity())

@@ -80,6 +80,23 @@ test "an outcome of any size is averaged as it is, in a path or a correction" {
   }
 }
 
+// A bonus of 1 on top of `base`, if a random walk ends above 2. That has a chance of 0.02275.
+test "a large constant in the outcome doesn't drown the part that varies" {
+  base = each(0.0, 1e11)
+  var rng = random.new(1)
+  pay = estimate(
+    start: 0.0,
+    duration: 1.0,
+    drift: (_, _) => 0.0,
+    noise: (_, _) => 1.0,
+    outcome: x => if x > 2.0 { base + 1.0 } else { base },
+    goal: Goal { tolerance: 0.001, budget: 1_000_000, coarsest_steps: 1, pilot_samples: 5000 },
+    normal: () => rng.normal(),
+  )
+
+  expect (pay.estimate - base).is_near(0.02275, 0.002)
+}
+
 fn mean_square_in(unit: F64) -> Report {
   var rng = random.new(1)
   goal = Goal { tolerance: 0.01 * unit.abs(), budget: 10_000_000, coarsest_steps: 1 }

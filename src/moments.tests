@@ -21,6 +21,29 @@ test "a small variance survives a large mean" {
   expect moments_of([1e12 + 1.0, 1e12 + 2.0, 1e12 + 3.0]).variance() == 1.0
 }
 
+// An i8 can be added to 2 to such a power with no rounding.
+type Power = Int where 0 <= it <= 52
+
+// The right answers come from sums of integers, which are exact.
+test "every value counts, however small it is beside the mean" (
+  power: Power,
+  is_negative: Bool,
+  runs: List<(i8, u8)>,
+) {
+  var offsets: List<Int> = [0, 0]
+  for (offset, repeats) in runs { offsets.grow_by(repeats, offset) }
+
+  count = offsets.size
+  total = offsets.sum()
+  mean = F64(total) / F64(count)
+  variance = F64(count * offsets.sum(n => n * n) - total * total) / F64(count * (count - 1))
+
+  base = 2.0.powi(power) * if is_negative { -1.0 } else { 1.0 }
+  moments = moments_of(offsets.map(offset => base + F64(offset)))
+  expect (moments.mean - base).is_near(mean, F64.epsilon() * base.abs() + 1e-12)
+  expect moments.variance().is_near(variance, 1e-11 * variance)
+}
+
 test "one value isn't taken for a certainty" {
   expect moments_of([3.0]).variance() == F64.infinity()
 }

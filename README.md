@@ -32,7 +32,7 @@ fn main() {
 ```
 
 ```text
-estimate        10.453647675780722
+estimate        10.453647675779978
 sampling error  6.927e-03
 bias            2.866e-03
 steps           33,325,524

@@ -5,6 +5,9 @@
 pub type Moments {
   pub readonly count: Int = 0,
   pub readonly mean: F64 = 0.0,
+  // What rounding has left out of the mean. Without it, the values near a large mean would stop
+  // counting as the count grew, and only the far ones would move it.
+  remainder: F64 = 0.0,
   squared_deviations: F64 = 0.0,
 } where count >= 0
 
@@ -15,10 +18,15 @@ pub fn Moments.add(edit self, value: F64) {
   claim value.is_finite() or not @is_finite()
 
   @count += 1
-  deviation = value - @mean
-  @mean += deviation / F64(@count)
-  @squared_deviations += deviation * (value - @mean)
+  deviation = @deviation_of(value)
+  shift = deviation / F64(@count) + @remainder
+  rounded = @mean + shift
+  @remainder = shift - (rounded - @mean)
+  @mean = rounded
+  @squared_deviations += deviation * @deviation_of(value)
 }
+
+fn Moments.deviation_of(self, value: F64) -> F64 { value - @mean - @remainder }
 
 // The unbiased sample variance. Fewer than two values put no bound on it.
 pub fn Moments.variance(self) -> F64 {

@@ -181,6 +181,21 @@ test "a drift that stops at the start of a step stops there at every level" {
   expect distance.estimate.is_near(0.75, 0.001)
 }
 
+// The answer is 1, and paths of 128 steps or more find it. Coarser ones end as far off as 1e23.
+test "a run fails if its answer is lost in adding up huge corrections" {
+  var rng = random.new(1)
+  expect estimate_system(
+    start: [1.0, 1.0],
+    duration: 100.0,
+    drift: (_, [fast, _]) => [-2.0 * fast, 0.0],
+    noise: (_, _) => [[0.0], [0.001]],
+    outcome: [fast, slow] => fast + slow,
+    goal: Goal { tolerance: 0.01, budget: 1_000_000, coarsest_steps: 16, pilot_samples: 100 },
+    normal: () => rng.normal(),
+  ) fails OutOfBudget(failure)
+    and (failure.report.estimate - 1.0).abs() <= failure.report.total_error()
+}
+
 // The next three tests show the signs that README.md gives of a goal that doesn't suit its problem.
 // test/remedies.stet tries the remedies.
 test "steps that are unstable show as huge variances" {

@@ -1,6 +1,6 @@
 // Makes a ladder with two samples at each level.
 fn ladder_of(samples: [[F64; 2]]) -> Ladder {
-  var ladder = Ladder.new(1, 1000)
+  var ladder = Ladder.new(1, Int.max_value())
   for level, two in samples {
     if level > 0 { ladder.add_level() }
     for value in two { ladder.sample(level, 1, _ => value) }
@@ -40,6 +40,20 @@ test "a last correction of zero doesn't hide the bias" {
 test "no corrections mean no bias, at any order" {
   report = summarize(ladder_of([[9.0, 9.0], [0.0, 0.0], [0.0, 0.0]]), each(1.0, 5e-324))
   expect report.bias == 0.0
+}
+
+type WildOutcomes = List<(i16, u8)> where it.size <= 30
+
+// Nothing is random here, and the finest paths agree, so the right answer is known.
+test "the errors cover the estimate, however wild the coarser paths were" (
+  wild: WildOutcomes,
+  thirds: i16,
+) {
+  answer = F64(thirds) / 3.0
+  outcomes = wild.map(((size, power)) => F64(size) * 1.7.powi(power)) + [answer; 3]
+  means = List.filled_by(outcomes.size, i => outcomes[i] - (outcomes.get(i - 1) else 0.0))
+  report = summarize(ladder_of(means.map(mean => [mean, mean])), 1.0)
+  expect report.estimate.is_near(answer, report.total_error() + F64.epsilon() * answer.abs())
 }
 
 test "a report prints as its figures and a table" {

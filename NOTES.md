@@ -20,7 +20,7 @@
 
 ## Other rules
 - The same random numbers give the same report. A pair draws one number for each source of noise at each fine step, and none for its coarse path.
-- The bias figure is a size, with no sign, and the estimate isn't corrected by it. It comes from the larger of the last two corrections, scaled to the finest level, with one standard error added to the last.
+- The bias figure is a size, with no sign, and the estimate isn't corrected by it. It comes from the larger of the last two corrections, scaled to the finest level, with one standard error added to the last. It also has what rounding can lose in adding up the corrections, so a run with huge ones spends its budget and fails.
 - A level may be added before the sampling is done, if the bias is clearly the larger error. It's never added unless its whole pilot fits in the budget, so a run can give up with that much left.
 - A level that has shown no variance still gets more samples as the run grows.
 - A tolerance is finite and at least 1e-150, below which variances would underflow. A duration is finite and not negative, a pilot is at least 2 samples, and a weak order is over 0 and at most 1. Any other value is the caller's bug, and panics. `Tolerance.of(x)` and the like test one first.

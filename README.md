@@ -69,7 +69,7 @@ The errors are estimates and not bounds, so a good run misses by more than the t
 
 | The problem has | The table shows | Remedy |
 |-|-|-|
-| Steps that are unstable | Huge variances, or the run fails with `NotFinite` | Raise `coarsest_steps` until a step is short beside the equation's fastest change. |
+| Steps that are unstable | Huge variances or means, which use up the budget, or the run fails with `NotFinite` | Raise `coarsest_steps` until a step is short beside the equation's fastest change. |
 | A change that the first three levels all step over, such as a fast wave | **Nothing** | The same, such as 8 steps to a wave. |
 | A rare outcome | A variance of 0 at level 0 if the pilot missed it, and otherwise nothing | Raise `pilot_samples` until the pilot would see it about 100 times. |
 | A few outcomes that dwarf the rest | Nothing, in one run | The same, for those outcomes. |

@@ -23,7 +23,7 @@ pub fn Level.standard_error(self) -> F64 { (@variance / F64(@samples)).sqrt() }
 pub data Report {
   estimate: F64,
   sampling_error: F64,  // The estimate's standard deviation.
-  bias: F64,            // The estimated size of the error that the finest level's steps leave.
+  bias: F64,            // The estimated size of the error that comes from taking steps.
   steps: Int,           // All the steps that were taken, coarse and fine.
   levels: List<Level>,  // The coarsest comes first.
 }
@@ -51,7 +51,7 @@ pub fn summarize(ladder: Ladder, weak_order: WeakOrder) -> Report {
   Report {
     estimate: levels.sum(level => level.mean),
     sampling_error: sampling_error(levels),
-    bias: bias(levels, weak_order),
+    bias: finest_bias(levels, weak_order) + rounding_bias(levels),
     steps: ladder.steps,
     levels,
   }
@@ -78,10 +78,10 @@ fn sampling_error(levels: [Level]) -> F64 {
   error
 }
 
-// The bias is the sum of all the corrections that weren't made, which form a geometric series. One
-// correction can be near zero by chance, so the last two each give a figure, and the larger is
-// used.
-fn bias(levels: [Level], weak_order: WeakOrder) -> F64 {
+// The finest level's bias is the sum of all the corrections that weren't made, which form a
+// geometric series. One correction can be near zero by chance, so the last two each give a figure,
+// and the larger is used.
+fn finest_bias(levels: [Level], weak_order: WeakOrder) -> F64 {
   require levels.size >= 3
 
   ratio = correction_per_bias(weak_order)
@@ -91,6 +91,14 @@ fn bias(levels: [Level], weak_order: WeakOrder) -> F64 {
   finest = levels[levels.size - 1]
   last = finest.mean.abs() + finest.standard_error()
   max(last, previous / (1.0 + ratio)) / ratio
+}
+
+// The corrections only cancel the coarser levels' bias to within their rounding. That's next to
+// nothing, unless unstable steps have made them huge, and then no finer level can mend it.
+fn rounding_bias(levels: [Level]) -> F64 {
+  require levels.size >= 1
+
+  F64(levels.size) * levels[1..].sum(level => F64.epsilon() * level.mean.abs())
 }
 
 // A level's correction divided by the bias that's left after it. This is 2^weak_order - 1, in a

@@ -44,6 +44,13 @@ pub fn to_goal(goal: Goal, simulate: fn(Grid) -> F64) -> Report {
     ladder.rungs.size < 3 or summarize(ladder, goal.weak_order).bias > goal.tolerance / 2.0.sqrt()
   }
 
+  // However it ends, its report is the latest summary, at the goal's weak order.
+  claim before summarize(_, order) { identical(order, goal.weak_order) }
+  claim if succeeds { last summarize returned found and identical(result, found) }
+  claim if fails OutOfBudget { report } {
+    last summarize returned found and identical(report, found)
+  }
+
   var ladder = pilot(goal, simulate)
   loop {
     invariant draw_sample.calls.size == ladder.samples()

@@ -9,6 +9,9 @@ pub type Steps = Int where it >= 1
 pub type Grid = single(Steps) | pair(Steps)
 
 pub fn Grid.fine_steps(self) -> Steps {
+  // They're all the steps that a sample takes, but for those of its coarse path.
+  claim @is_charged(result + if self is :pair(coarse_steps) { coarse_steps } else { 0 })
+
   match self {
     :single(steps) => steps
     :pair(coarse_steps) => 2 * coarse_steps

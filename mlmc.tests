@@ -80,6 +80,14 @@ test "an outcome of any size is averaged as it is, in a path or a correction" {
   }
 }
 
+// Level 0 has one step of length 1, so its path ends at the start plus one draw.
+test "a start and a draw of any size or sign reach the path as they are" (a: i32, b: i32) {
+  (start, draw) = (F64(a) / 3.0, F64(b) / 3.0)
+  goal = Goal { tolerance: 1e100, budget: 20, coarsest_steps: 1, pilot_samples: 2 }
+  found = estimate(start, 1.0, (_, _) => 0.0, (_, _) => 1.0, x => x, goal, () => draw)
+  expect found.levels[0].mean == start + draw
+}
+
 // A bonus of 1 on top of `base`, if a random walk ends above 2. That has a chance of 0.02275.
 test "a large constant in the outcome doesn't drown the part that varies" {
   base = each(0.0, 1e11)

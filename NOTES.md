@@ -5,6 +5,8 @@
 - It doesn't say what happens when the budget runs out first. The call fails, and the failure carries the report so far, so that a missed tolerance can't be overlooked.
 - It doesn't say what becomes of a sample that is infinite or NaN, which can be neither averaged nor discarded. The call fails.
 - It doesn't say whether a run should succeed when all its samples agree. It does, with errors of 0, since an equation with no noise looks just the same as a rare outcome that the pilot missed. Rule 6 leaves that case to the caller.
+- It doesn't say how precise a path has to be. Paths use plain floats, so a variable that starts at 1e12 and gains 0.05 over 1,000 steps never moves, and the run succeeds with errors of 0. The alternative is to carry each step's rounding into the next, which adds work to every step.
+- It doesn't say how bias is estimated. The usual rule is used, from the last two corrections. Where those change sign, a smooth problem can succeed 1.6 tolerances off while reporting 0.7. A drift that stops at t = 0.44 of 1 is taken to stop at 0.5, with a bias of 0. A more cautious rule, or more levels at the start, would make such cases rarer and every run dearer.
 
 ## Rules that must always hold
 1. A coarse path feels the same noise as its fine partner, summed in pairs.
@@ -13,9 +15,10 @@
 4. A finer level is added only when the estimated bias exceeds its share of the tolerance.
 5. A run succeeds only if its sampling error and its bias are both within their shares.
 6. The error figures are honest: over many runs, the estimates are about that close to the truth. They come from the samples alone, so this stops where the goal doesn't suit the problem, and a run can then succeed and be far off. It has to hold whenever:
-   - a step of level 0 is short beside the equation's fastest change,
+   - a step of level 0 is short beside the equation's fastest change, and one starts wherever it jumps at a set time,
+   - the tolerance is well above what a path loses to rounding,
    - the pilot has about 100 of the outcomes that matter, however rare or large those are, and
-   - the bias shrinks at least as fast as `weak_order` says.
+   - the bias shrinks at least as fast as `weak_order` says, from the last two corrections on.
 7. The levels cancel: each coarse path takes its steps at exactly the times of the fine path of the level before it.
 
 ## Other rules

@@ -71,11 +71,14 @@ The errors are estimates and not bounds, so a good run misses by more than the t
 |-|-|-|
 | Steps that are unstable | Huge variances or means, which use up the budget, or the run fails with `NotFinite` | Raise `coarsest_steps` until a step is short beside the equation's fastest change. |
 | A change that the first three levels all step over, such as a fast wave | **Nothing** | The same, such as 8 steps to a wave. |
+| Drift or noise that jumps at a set time | **Nothing** | Choose `coarsest_steps` so that a step starts at that time. |
 | A rare outcome | A variance of 0 at level 0 if the pilot missed it, and otherwise nothing | Raise `pilot_samples` until the pilot would see it about 100 times. |
 | A few outcomes that dwarf the rest | Nothing, in one run | The same, for those outcomes. |
 | Bias that shrinks slowly, as where drift or noise isn't smooth | Means that fall by less than half at each level | Lower `weak_order`, say to 0.5. |
+| Bias that grows before it shrinks | Means that change sign at the finest levels | The same. |
+| A variable so large that rounding eats its steps | **Nothing** | Measure it from its start, and add the start back in your functions. |
 
-A pilot of only a few samples can misjudge any problem, so keep it to 100 or more.
+A pilot of only a few samples can misjudge any problem, so keep it to 100 or more. And each step rounds a variable to about 16 digits, which neither error figure counts, so the tolerance has to be well above what that adds up to along a path.
 
 ## What's proved
 
@@ -111,6 +114,6 @@ The compiler also checks, for a system of two variables, that sampling a level a
 - That `estimate` passes on `start` as it is, and that both functions pass on `normal` as it is.
 - That every level gets its pilot, and that a run gives up only when its budget is nearly spent.
 - That a whole run's memory doesn't grow, with over ten million samples or steps in a path (test/memory.stet).
-- That the error figures are honest, when the goal suits the problem. Eleven problems with known answers are each solved 200 times, and the errors made have to be within 15% of those reported. test/remedies.stet has one for each remedy above, and test/accuracy.stet and slow/rare_event.stet have the rest.
+- That the error figures are honest, when the goal suits the problem. Eleven problems with known answers are each solved 200 times, and the errors made have to be within 15% of those reported. They're in test/accuracy.stet, slow/rare_event.stet and test/remedies.stet, which tries five of the remedies above. Those for a jump, a change of sign and a large variable are each tested on one equation with no noise.
 
 The ranges of the goal's fields and of `duration`, and that each sample is finite, are checked at run time.

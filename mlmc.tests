@@ -241,3 +241,37 @@ test "a weak order that's too high shows as means that fall by less than half" {
     estimate(0.0, 1.0, (t, _) => 0.5 / (1.0 - t).sqrt(), (_, _) => 0.0, x => x, goal, () => 0.0)
   for i in 2..area.levels.size { expect area.levels[i].mean > 0.6 * area.levels[i - 1].mean }
 }
+
+// The default goal can mislead on the last three problems too, so each uses README.md's remedy.
+
+// By default, any stop from 0.44 to 0.5 is taken for 0.5, with errors of 0.
+test "a jump is measured rightly if a step of level 0 starts there" {
+  stop = F64(each(0..=100)) / 100.0
+  goal = Goal { tolerance: 0.001, budget: 1_000_000, coarsest_steps: 100, pilot_samples: 2 }
+  distance = estimate(
+    start: 0.0,
+    duration: 1.0,
+    drift: (time, _) => if time < stop { 1.0 } else { 0.0 },
+    noise: (_, _) => 0.0,
+    outcome: x => x,
+    goal: goal,
+    normal: () => 0.0,
+  )
+
+  expect distance.estimate.is_near(stop, distance.bias + 1e-12)
+}
+
+// By default, the error is 1.6 tolerances, and over twice what's reported.
+test "a lower weak order covers the bias where the corrections change sign" {
+  goal = Goal { tolerance: 0.0014, budget: 1_000_000, pilot_samples: 2, weak_order: 0.5 }
+  area = estimate(0.0, 1.0, (t, _) => t * (t - 0.906), (_, _) => 0.0, x => x, goal, () => 0.0)
+  expect area.levels[1].mean * area.levels[2].mean < 0.0
+  expect area.estimate.is_near(1.0 / 3.0 - 0.906 / 2.0, area.bias)
+}
+
+// From a start of 1e12, each of these steps would be rounded away.
+test "small steps count if a large variable is measured from its start" {
+  goal = Goal { tolerance: 0.005, budget: 1_000_000, coarsest_steps: 1000, pilot_samples: 2 }
+  total = estimate(0.0, 1.0, (_, _) => 0.05, (_, _) => 0.0, gain => 1e12 + gain, goal, () => 0.0)
+  expect total.estimate == 1e12 + 0.05
+}

@@ -3,6 +3,7 @@
 ## Open questions
 - The spec doesn't say what bias's share of the tolerance is. The tolerance is taken as a root mean square error, and split evenly: sampling error and bias may each be tolerance / √2.
 - It doesn't say what happens when the budget runs out first. The call fails, and the failure carries the report so far, so that a missed tolerance can't be overlooked.
+- It doesn't say whether a run has to spend its budget before it fails. One that needs a finer level and can't pay for the pilot stops at once. The alternative is to spend the rest on the levels that it has, which saves the few runs whose bias was partly noise: 11 of 785 failures, in a trial on tight budgets.
 - It doesn't say what becomes of a sample that is infinite or NaN, which can be neither averaged nor discarded. The call fails.
 - It doesn't say whether a run should succeed when all its samples agree. It does, with errors of 0, since an equation with no noise looks just the same as a rare outcome that the pilot missed. Rule 6 leaves that case to the caller.
 - It doesn't say how precise a path has to be. Paths use plain floats, so a variable that starts at 1e12 and gains 0.05 over 1,000 steps never moves, and the run succeeds with errors of 0. The alternative is to carry each step's rounding into the next, which adds work to every step.
@@ -25,6 +26,7 @@
 - The same random numbers give the same report. A pair draws one number for each source of noise at each fine step, and none for its coarse path.
 - The bias figure is a size, with no sign, and the estimate isn't corrected by it. It comes from the larger of the last two corrections, scaled to the finest level, with one standard error added to the last. It also has what rounding can lose in adding up the corrections, so a run with huge ones spends its budget and fails.
 - A level may be added before the sampling is done, if the bias is clearly the larger error. It's never added unless its whole pilot fits in the budget, so a run can give up with that much left.
+- A path that blows up is still taken to its end, so `drift` and `noise` may be given a state that's infinite or NaN. `outcome` never is.
 - A level that has shown no variance still gets more samples as the run grows.
 - A tolerance is finite and at least 1e-150, below which variances would underflow. A duration is finite and not negative, a pilot is at least 2 samples, and a weak order is over 0 and at most 1. Any other value is the caller's bug, and panics. `Tolerance.of(x)` and the like test one first.
 - Memory doesn't grow with the number of samples or the steps in a path.

@@ -62,7 +62,7 @@ Those are the report's fields `estimate`, `sampling_error`, `bias`, `steps` and 
 | Failure | When |
 |-|-|
 | `BudgetTooSmall` | The budget is under `10 * coarsest_steps * pilot_samples`, the cost of the first three levels' pilots. |
-| `OutOfBudget { report }` | The budget ran out before the tolerance was met. The report has the estimate so far, and its errors. |
+| `OutOfBudget { report }` | The tolerance wasn't met, and what's left of the budget won't pay for the next samples. If those are a finer level's pilot, over half of it may be left. The report has the estimate so far, and its errors. |
 | `NotFinite { level }` | A path or an outcome was infinite or NaN, or a variance overflowed. |
 
 The errors are estimates and not bounds, so a good run misses by more than the tolerance up to a third of the time. They're only honest if the goal suits the problem. If it doesn't, a run can succeed and be far off:
@@ -112,7 +112,7 @@ The compiler also checks, for a system of two variables, that sampling a level a
 - The arithmetic of means and variances, the two error figures, and where samples go, at weak orders of 1 and less.
 - The join between the proofs of a run and those of a sample: that a run calls the sampling function once for each sample that it counts, and changes neither the steps that it asks for nor the answer. Tests compare a report's steps with the calls that `drift` gets, and repeat a run in huge and tiny units.
 - That `estimate` passes on `start` as it is, and that both functions pass on `normal` as it is.
-- That every level gets its pilot, and that a run gives up only when its budget is nearly spent.
+- That every level gets its pilot, and that a run gives up only when what's left of its budget wouldn't pay for a finer level's pilot.
 - That a whole run's memory doesn't grow, with over ten million samples or steps in a path (test/memory.stet).
 - That the error figures are honest, when the goal suits the problem. Eleven problems with known answers are each solved 200 times, and the errors made have to be within 15% of those reported. They're in test/accuracy.stet, slow/rare_event.stet and test/remedies.stet, which tries five of the remedies above. Those for a jump, a change of sign and a large variable are each tested on one equation with no noise.
 

@@ -1,12 +1,24 @@
 // The hardest case for the error figures: nearly all of a rare event's corrections are exactly
 // zero.
 
+import mlmc { Goal }
 import ../test/support/trials { aiming_at, d2, is_honest, normal_cdf, share }
 
-fn main() -> u8 {
-  passed = is_honest("a 1% chance", normal_cdf(d2(164.0)), aiming_at(0.0003), (goal, edit rng) => {
+fn unlikely_outcome() -> Bool {
+  is_honest("a 1% chance", normal_cdf(d2(164.0)), aiming_at(0.0003), (goal, edit rng) => {
     share(x => if x > 164.0 { 1.0 } else { 0.0 }, goal, edit rng)
   })
+}
 
-  if passed { 0 } else { 1 }
+// The default pilot usually misses this event. This one sees it about 100 times.
+fn rare_outcome() -> Bool {
+  remedy = Goal { ..aiming_at(0.0001), pilot_samples: 220_000 }
+  is_honest("a chance of 0.00046", normal_cdf(d2(200.0)), remedy, (goal, edit rng) => {
+    share(x => if x > 200.0 { 1.0 } else { 0.0 }, goal, edit rng)
+  })
+}
+
+fn main() -> u8 {
+  verdicts = [unlikely_outcome(), rare_outcome()]
+  if verdicts.has(false) { 1 } else { 0 }
 }

@@ -3,7 +3,7 @@
 
 import math { tau }
 import mlmc { Goal }
-import ./support/trials { aiming_at, d2, is_honest, normal_cdf, share }
+import ./support/trials { aiming_at, is_honest }
 
 // Euler's method is only stable here with steps shorter than 2.
 fn unstable_steps() -> Bool {
@@ -26,14 +26,6 @@ fn fast_change() -> Bool {
       goal,
       () => rng.normal(),
     )
-  })
-}
-
-// The default pilot usually misses this event. This one sees it about 100 times.
-fn rare_outcome() -> Bool {
-  remedy = Goal { ..aiming_at(0.0001), pilot_samples: 220_000 }
-  is_honest("a chance of 0.00046", normal_cdf(d2(200.0)), remedy, (goal, edit rng) => {
-    share(x => if x > 200.0 { 1.0 } else { 0.0 }, goal, edit rng)
   })
 }
 
@@ -64,6 +56,6 @@ fn slow_convergence() -> Bool {
 }
 
 fn main() -> u8 {
-  verdicts = [unstable_steps(), fast_change(), rare_outcome(), heavy_tail(), slow_convergence()]
+  verdicts = [unstable_steps(), fast_change(), heavy_tail(), slow_convergence()]
   if verdicts.has(false) { 1 } else { 0 }
 }

@@ -17,7 +17,7 @@
 5. A run succeeds only if its sampling error and its bias are both within their shares.
 6. The error figures are honest: over many runs, the estimates are about that close to the truth. They come from the samples alone, so this stops where the goal doesn't suit the problem, and a run can then succeed and be far off. It has to hold whenever:
    - a step of level 0 is short beside the equation's fastest change, and one starts wherever it jumps at a set time,
-   - the tolerance is well above what a path loses to rounding,
+   - the tolerance is well above what a path loses to rounding, and the estimate's last digit,
    - the pilot has about 100 of the outcomes that matter, however rare or large those are, and
    - the bias shrinks at least as fast as `weak_order` says, from the last two corrections on.
 7. The levels cancel: each coarse path takes its steps at exactly the times of the fine path of the level before it.

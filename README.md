@@ -78,7 +78,7 @@ The errors are estimates and not bounds, so a good run misses by more than the t
 | Bias that grows before it shrinks | Means that change sign at the finest levels | The same. |
 | A variable so large that rounding eats its steps | **Nothing** | Measure it from its start, and add the start back in your functions. |
 
-A pilot of only a few samples can misjudge any problem, so keep it to 100 or more. And each step rounds a variable to about 16 digits, which neither error figure counts, so the tolerance has to be well above what that adds up to along a path.
+A pilot of only a few samples can misjudge any problem, so keep it to 100 or more. And each step rounds a variable to about 16 digits, which neither error figure counts, so the tolerance has to be well above what that adds up to along a path, and above the estimate's last digit.
 
 ## What's proved
 

@@ -1,13 +1,8 @@
 # Notes
 
 ## Open questions
-- The spec doesn't say what bias's share of the tolerance is. The tolerance is taken as a root mean square error, and split evenly: sampling error and bias may each be tolerance / √2.
-- It doesn't say what happens when the budget runs out first. The call fails, and the failure carries the report so far, so that a missed tolerance can't be overlooked.
-- It doesn't say whether a run has to spend its budget before it fails. One that needs a finer level and can't pay for the pilot stops at once. The alternative is to spend the rest on the levels that it has, which saves the few runs whose bias was partly noise: 11 of 785 failures, in a trial on tight budgets.
-- It doesn't say what becomes of a sample that is infinite or NaN, which can be neither averaged nor discarded. The call fails.
 - It doesn't say whether a run should succeed when all its samples agree. It does, with errors of 0, since an equation with no noise looks just the same as a rare outcome that the pilot missed. Rule 6 leaves that case to the caller.
 - It doesn't say how precise a path has to be. Paths use plain floats, so a variable that starts at 1e12 and gains 0.05 over 1,000 steps never moves, and the run succeeds with errors of 0. The alternative is to carry each step's rounding into the next, which adds work to every step.
-- It doesn't say how bias is estimated. The usual rule is used, from the last two corrections. Where those change sign, a smooth problem can succeed 1.6 tolerances off while reporting 0.7. A drift that stops at t = 0.44 of 1 is taken to stop at 0.5, with a bias of 0. A more cautious rule, or more levels at the start, would make such cases rarer and every run dearer.
 
 ## Rules that must always hold
 1. A coarse path feels the same noise as its fine partner, summed in pairs.
@@ -23,8 +18,11 @@
 7. The levels cancel: each coarse path takes its steps at exactly the times of the fine path of the level before it.
 
 ## Other rules
+- The tolerance is a root mean square error, and is split evenly: sampling error and bias may each be tolerance / √2.
+- A run that's out of budget fails, and the failure carries the report so far. It needn't spend the rest first, so one that needs a finer level and can't pay for the pilot stops at once.
+- A sample that is infinite or NaN fails the run, since it can be neither averaged nor discarded.
 - The same random numbers give the same report. A pair draws one number for each source of noise at each fine step, and none for its coarse path.
-- The bias figure is a size, with no sign, and the estimate isn't corrected by it. It comes from the larger of the last two corrections, scaled to the finest level, with one standard error added to the last. It also has what rounding can lose in adding up the corrections, so a run with huge ones spends its budget and fails.
+- The bias figure is a size, with no sign, and the estimate isn't corrected by it. It comes from the larger of the last two corrections, scaled to the finest level, with one standard error added to the last. It also has what rounding can lose in adding up the corrections, so a run with huge ones spends its budget and fails. It can miss a jump at a set time, a fast wave or corrections that change sign, and README.md has to give those limits and their remedies.
 - A level may be added before the sampling is done, if the bias is clearly the larger error. It's never added unless its whole pilot fits in the budget, so a run can give up with that much left.
 - A path that blows up is still taken to its end, so `drift` and `noise` may be given a state that's infinite or NaN. `outcome` never is.
 - A level that has shown no variance still gets more samples as the run grows.

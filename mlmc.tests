@@ -137,6 +137,23 @@ test "a number that isn't finite fails the run, wherever it comes from" {
   ) fails NotFinite { level: 0 }
 }
 
+// Level 0's paths end at 0.375, and level 1's fine paths at 0.4375. Both levels' means are finite,
+// but their sum rounds up to infinity. The smaller tolerance is also out of budget.
+test "a run fails if its means add up to infinity" {
+  goal =
+    each(Goal { tolerance: 1e308, budget: 100_000_000 }, Goal { tolerance: 1.0, budget: 40_000 })
+
+  expect estimate(
+    start: 0.0,
+    duration: 1.0,
+    drift: (time, _) => time,
+    noise: (_, _) => 0.0,
+    outcome: x => if x < 0.4 { 3e307 } else { F64.max_value() },
+    goal: goal,
+    normal: () => 0.0,
+  ) fails NotFinite { level: 1 }
+}
+
 test "a goal and a duration are held to their ranges" {
   for bad in [-1e-300, F64.infinity(), F64.nan()] {
     expect Tolerance.of(bad) is none and TimeSpan.of(bad) is none and WeakOrder.of(bad) is none

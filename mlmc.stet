@@ -47,6 +47,8 @@ pub fn estimate(
     not is_within(failure.report, goal.tolerance) and accounts_for(failure.report, goal.budget)
   }
 
+  claim if succeeds { result.estimate.is_finite() }
+  claim if fails OutOfBudget(failure) { failure.report.estimate.is_finite() }
   claim (fails BudgetTooSmall) == (goal.budget < 10 * goal.coarsest_steps * goal.pilot_samples)
   claim terminates
 
@@ -108,6 +110,8 @@ pub fn estimate_system<n, m>(
     not is_within(failure.report, goal.tolerance) and accounts_for(failure.report, goal.budget)
   }
 
+  claim if succeeds { result.estimate.is_finite() }
+  claim if fails OutOfBudget(failure) { failure.report.estimate.is_finite() }
   claim (fails BudgetTooSmall) == (goal.budget < 10 * goal.coarsest_steps * goal.pilot_samples)
   claim terminates
 

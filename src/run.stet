@@ -39,6 +39,8 @@ pub fn to_goal(goal: Goal, simulate: fn(Grid) -> F64) -> Report {
     not is_within(report, goal.tolerance) and accounts_for(report, goal.budget)
   }
 
+  claim if succeeds { result.estimate.is_finite() }
+  claim if fails OutOfBudget(failure) { failure.report.estimate.is_finite() }
   claim (fails BudgetTooSmall) == (goal.budget < 10 * goal.coarsest_steps * goal.pilot_samples)
   claim before Ladder.add_level(ladder) {
     ladder.rungs.size < 3 or summarize(ladder, goal.weak_order).bias > goal.tolerance / 2.0.sqrt()

@@ -1,4 +1,5 @@
 import random
+import ./ladder { NotFinite }
 
 // Samples a made-up process, whose paths of n steps have a mean outcome of `bias / n`.
 fn sample_of(grid: Grid, bias: F64, spread: F64, edit rng: random.Rng) -> F64 {
@@ -66,6 +67,28 @@ test "a budget that runs out was spent on both errors" {
     and 950_000 < report.steps <= 1_000_000
     and report.sampling_error < 0.005
     and report.levels.any(level => 1.0 / F64(level.steps_per_path) < 0.005)
+}
+
+// A mean, in quarters of 2^1024. A sum is out of range once it has four of them.
+type Quarters = Int where -3 <= it <= 3
+
+// Levels are added until two corrections in a row are 0. A budget of 80 only pays for three.
+test "a run fails at the first level that takes the sum out of range, and only then" (
+  first_four: [Quarters; 4],
+) {
+  means = first_four.map(quarters => Int(quarters)) + [0, 0]
+  goal = Goal { tolerance: 1e300, budget: each(80, 10_000), pilot_samples: 2 }
+  var failed_level: Int? = none
+  _ = to_goal(goal, grid => {
+    level = [4, 8, 16, 32, 64, 128].find(grid.fine_steps()) else panic("too many levels")
+    F64(means[level]) * 2.0.powi(1022)
+  }) catch failure {
+    if failure is NotFinite { level } { failed_level = level }
+  }
+
+  reached = if goal.budget == 80 or means[1..3] == [0, 0] { 3 } else { 6 }
+  sums = List.filled_by(reached, level => means[..level + 1].sum())
+  expect failed_level == sums.find_where(sum => sum.abs() >= 4)
 }
 
 type Small = Int where 1 <= it <= 8

@@ -63,7 +63,7 @@ Those are the report's fields `estimate`, `sampling_error`, `bias`, `steps` and 
 |-|-|
 | `BudgetTooSmall` | The budget is under `10 * coarsest_steps * pilot_samples`, the cost of the first three levels' pilots. |
 | `OutOfBudget { report }` | The tolerance wasn't met, and what's left of the budget won't pay for the next samples. If those are a finer level's pilot, over half of it may be left. The report has the estimate so far, and its errors. |
-| `NotFinite { level }` | A path or an outcome was infinite or NaN, or a variance overflowed. |
+| `NotFinite { level }` | A path or an outcome was infinite or NaN, or a variance overflowed. Or the sum of the levels' means did, even in a run that's also out of budget, and `level` is the first whose mean takes it out of range. |
 
 The errors are estimates and not bounds, so a good run misses by more than the tolerance up to a third of the time. They're only honest if the goal suits the problem. If it doesn't, a run can succeed and be far off:
 
@@ -89,6 +89,7 @@ Of a run:
 - Each level's coarse path has as many steps as the fine path of the level before it.
 - After the first three, a level is added only when the estimated bias exceeds its share.
 - A run that succeeds has both estimated errors within their shares, and one that's out of budget doesn't. A budget is refused exactly when it can't pay for the pilots.
+- The estimate in its report is finite, because that's checked in every round.
 - It comes to an end, if your functions do.
 
 Of each sample:
@@ -112,6 +113,7 @@ The compiler also checks, for a system of two variables, that sampling a level a
 - The arithmetic of means and variances, the two error figures, and where samples go, at weak orders of 1 and less.
 - The join between the proofs of a run and those of a sample: that a run calls the sampling function once for each sample that it counts, and changes neither the steps that it asks for nor the answer. Tests compare a report's steps with the calls that `drift` gets, and repeat a run in huge and tiny units.
 - That `estimate` passes on `start` as it is, and that both functions pass on `normal` as it is.
+- Which level is named when the sum of the means overflows.
 - That every level gets its pilot, and that a run gives up only when what's left of its budget wouldn't pay for a finer level's pilot.
 - That a whole run's memory doesn't grow, with over ten million samples or steps in a path (test/memory.stet).
 - That the error figures are honest, when the goal suits the problem. Eleven problems with known answers are each solved 200 times, and the errors made have to be within 15% of those reported. They're in test/accuracy.stet, test/remedies.stet and slow/rare_event.stet, and try five of the remedies above. Those for a jump, a change of sign and a large variable are each tested on one equation with no noise.

@@ -54,12 +54,13 @@ pub type Ladder {
     @rungs[i].grid is :pair(coarse_steps) and coarse_steps == @rungs[i - 1].grid.fine_steps()
   }
 
-// A sample was infinite or NaN, or so large that its level's variance was.
+// A sample was infinite or NaN, or so large that its level's variance was, or the sum of the means
+// up to that level.
 pub data NotFinite { level: Int }
 
 pub NotFinite is Shown {
   fn text(self) -> Text {
-    "a sample at level {@level} isn't finite, or is too large to square"
+    "a sample at level {@level} isn't finite, or is too large to square or to add to the estimate"
   }
 }
 

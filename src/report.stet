@@ -60,6 +60,19 @@ pub fn summarize(ladder: Ladder, weak_order: WeakOrder) -> Report {
 // The estimated root mean square error, which is what a tolerance limits.
 pub fn Report.total_error(self) -> F64 { @sampling_error.hypot(@bias) }
 
+// Returns the first level whose mean takes the sum of the means out of range, if any does.
+pub fn overflowing_level(levels: [Level]) -> Int? {
+  claim if result is none { levels.sum(level => level.mean).is_finite() }
+
+  var total = 0.0
+  for index, level in levels {
+    total += level.mean
+    if not total.is_finite() { return index }
+  }
+
+  none
+}
+
 fn level_of(rung: Rung) -> Level {
   Level {
     steps_per_path: rung.grid.fine_steps(),

@@ -1,8 +1,8 @@
 // Takes a run from its pilot samples to its report.
 
-import ./ladder { Grid, Ladder, draw_sample }
+import ./ladder { Grid, Ladder, NotFinite, draw_sample }
 import ./plan { Count, Goal, next_move }
-import ./report { Report, summarize }
+import ./report { Report, overflowing_level, summarize }
 
 // A run starts with level 0 and the two corrections that it takes to estimate the bias.
 const first_levels = 3
@@ -59,6 +59,7 @@ pub fn to_goal(goal: Goal, simulate: fn(Grid) -> F64) -> Report {
     decreases ladder.steps_left()
 
     report = summarize(ladder, goal.weak_order)
+    if overflowing_level(report.levels) is some(level) { fail NotFinite { level } }
     match next_move(report, goal) {
       :sample(counts) => sample_levels(edit ladder, counts, simulate)
       :add_level(count) => {

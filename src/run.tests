@@ -1,5 +1,4 @@
 import random
-import ./ladder { NotFinite }
 
 // Samples a made-up process, whose paths of n steps have a mean outcome of `bias / n`.
 fn sample_of(grid: Grid, bias: F64, spread: F64, edit rng: random.Rng) -> F64 {

@@ -17,6 +17,7 @@
    - the bias shrinks at least as fast as `weak_order` says, from the last two corrections on.
 7. The levels cancel: each coarse path takes its steps at exactly the times of the fine path of the level before it.
 8. A run never succeeds with an estimate that isn't finite.
+9. Every level gets its whole pilot.
 
 ## Other rules
 - The tolerance is a root mean square error, and is split evenly: sampling error and bias may each be tolerance / √2.

@@ -86,6 +86,7 @@ Of a run:
 
 - The steps counted in its report never exceed the budget, whether or not the tolerance was met, and they're the total of its table.
 - The table counts every sample that was drawn. Each is asked for with its level's steps, and once drawn goes unchanged into that level's averaging and no other. The estimate is the sum of the levels' means.
+- Every level has at least `pilot_samples` samples, even one that's added late.
 - Each level's coarse path has as many steps as the fine path of the level before it.
 - After the first three, a level is added only when the estimated bias exceeds its share.
 - A run that succeeds has both estimated errors within their shares, and one that's out of budget doesn't. A budget is refused exactly when it can't pay for the pilots.
@@ -114,7 +115,7 @@ The compiler also checks, for a system of two variables, that sampling a level a
 - The join between the proofs of a run and those of a sample: that a run calls the sampling function once for each sample that it counts, and changes neither the steps that it asks for nor the answer. Tests compare a report's steps with the calls that `drift` gets, and repeat a run in huge and tiny units.
 - That `estimate` passes on `start` as it is, and that both functions pass on `normal` as it is.
 - Which level is named when the sum of the means overflows.
-- That every level gets its pilot, and that a run gives up only when what's left of its budget wouldn't pay for a finer level's pilot.
+- That a run gives up only when what's left of its budget wouldn't pay for a finer level's pilot.
 - That a whole run's memory doesn't grow, with over ten million samples or steps in a path (test/memory.stet).
 - That the error figures are honest, when the goal suits the problem. Eleven problems with known answers are each solved 200 times, and the errors made have to be within 15% of those reported. They're in test/accuracy.stet, test/remedies.stet and slow/rare_event.stet, and try five of the remedies above. Those for a jump, a change of sign and a large variable are each tested on one equation with no noise.
 

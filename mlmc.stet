@@ -9,7 +9,7 @@ import ./src/ladder
 import ./src/paths { draws }
 import ./src/plan
 import ./src/report
-import ./src/run { accounts_for, is_within }
+import ./src/run { is_sound, is_within }
 import ./src/samples { is_sample }
 
 pub type Goal = plan.Goal
@@ -39,16 +39,12 @@ pub fn estimate(
   goal: Goal,
   normal: fn() -> F64,
 ) -> Report fails BudgetTooSmall | OutOfBudget | NotFinite {
-  claim if succeeds {
-    is_within(result, goal.tolerance) and accounts_for(result, goal.budget)
-  }
+  claim if succeeds { is_within(result, goal.tolerance) and is_sound(result, goal) }
 
   claim if fails OutOfBudget(failure) {
-    not is_within(failure.report, goal.tolerance) and accounts_for(failure.report, goal.budget)
+    not is_within(failure.report, goal.tolerance) and is_sound(failure.report, goal)
   }
 
-  claim if succeeds { result.estimate.is_finite() }
-  claim if fails OutOfBudget(failure) { failure.report.estimate.is_finite() }
   claim (fails BudgetTooSmall) == (goal.budget < 10 * goal.coarsest_steps * goal.pilot_samples)
   claim terminates
 
@@ -102,16 +98,12 @@ pub fn estimate_system<n, m>(
   goal: Goal,
   normal: fn() -> F64,
 ) -> Report fails BudgetTooSmall | OutOfBudget | NotFinite {
-  claim if succeeds {
-    is_within(result, goal.tolerance) and accounts_for(result, goal.budget)
-  }
+  claim if succeeds { is_within(result, goal.tolerance) and is_sound(result, goal) }
 
   claim if fails OutOfBudget(failure) {
-    not is_within(failure.report, goal.tolerance) and accounts_for(failure.report, goal.budget)
+    not is_within(failure.report, goal.tolerance) and is_sound(failure.report, goal)
   }
 
-  claim if succeeds { result.estimate.is_finite() }
-  claim if fails OutOfBudget(failure) { failure.report.estimate.is_finite() }
   claim (fails BudgetTooSmall) == (goal.budget < 10 * goal.coarsest_steps * goal.pilot_samples)
   claim terminates
 

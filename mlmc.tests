@@ -42,6 +42,14 @@ test "the steps that are really taken fit the budget" (seed: u32, spare: u16) {
   expect steps <= goal.budget
 }
 
+// This is the pilot that it takes to see a chance of 0.00046 about 100 times.
+test "every level gets the whole of a huge pilot" {
+  goal = Goal { tolerance: 0.01, budget: 2_200_000, coarsest_steps: 1, pilot_samples: 220_000 }
+  found = estimate(0.0, 1.0, (_, _) => 2.0, (_, _) => 0.0, x => x, goal, () => 1.0)
+  expect found.levels.map(level => level.samples) == [220_000, 220_000, 220_000]
+  expect found.steps == 2_200_000
+}
+
 test "a path that blows up fails the run, even if the outcome would hide it" {
   goal = Goal { tolerance: 0.1, budget: 1_000_000 }
   expect estimate(

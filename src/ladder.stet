@@ -78,6 +78,7 @@ pub fn Ladder.add_level(edit self) {
   claim @budget == old @budget and @steps == old @steps and @samples() == (old self).samples()
   claim @rungs.size == old @rungs.size + 1
   claim identical(@rungs[..@rungs.size - 1], old @rungs)
+  claim @rungs[@rungs.size - 1].moments.count == 0
   claim @rungs[@rungs.size - 1].cost == 3 * (old @rungs)[@rungs.size - 2].grid.fine_steps()
 
   finest = @rungs[@rungs.size - 1].grid

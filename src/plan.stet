@@ -57,12 +57,13 @@ pub fn next_move(report: Report, goal: Goal) -> Move {
     == (report.sampling_error <= goal.share() and report.bias <= goal.share())
   claim if result is :add_level(_) { report.bias > goal.share() }
 
-  // Each round takes a sample that the budget has room for, so a run comes to an end.
+  // A new level gets its whole pilot, and the budget has room for that.
   claim if result is :add_level(count) {
     finest = report.levels[report.levels.size - 1]
-    count >= 1 and 3 * finest.steps_per_path <= goal.budget - report.steps
+    goal.pilot_samples <= count <= (goal.budget - report.steps) / (3 * finest.steps_per_path)
   }
 
+  // Any other round takes a sample that the budget has room for too, so a run comes to an end.
   claim if result is :sample(counts) {
     counts.size == report.levels.size
       and counts.any(count => count > 0)

@@ -31,16 +31,12 @@ pub OutOfBudget is Shown {
 // Each call of `simulate` returns a new sample of the level that has that grid.
 pub fn to_goal(goal: Goal, simulate: fn(Grid) -> F64) -> Report {
   claim terminates
-  claim if succeeds {
-    is_within(result, goal.tolerance) and accounts_for(result, goal.budget)
-  }
+  claim if succeeds { is_within(result, goal.tolerance) and is_sound(result, goal) }
 
   claim if fails OutOfBudget { report } {
-    not is_within(report, goal.tolerance) and accounts_for(report, goal.budget)
+    not is_within(report, goal.tolerance) and is_sound(report, goal)
   }
 
-  claim if succeeds { result.estimate.is_finite() }
-  claim if fails OutOfBudget(failure) { failure.report.estimate.is_finite() }
   claim (fails BudgetTooSmall) == (goal.budget < 10 * goal.coarsest_steps * goal.pilot_samples)
   claim before Ladder.add_level(ladder) {
     ladder.rungs.size < 3 or summarize(ladder, goal.weak_order).bias > goal.tolerance / 2.0.sqrt()
@@ -56,6 +52,7 @@ pub fn to_goal(goal: Goal, simulate: fn(Grid) -> F64) -> Report {
   var ladder = pilot(goal, simulate)
   loop {
     invariant draw_sample.calls.size == ladder.samples()
+    invariant every rung in ladder.rungs { rung.moments.count >= goal.pilot_samples }
     decreases ladder.steps_left()
 
     report = summarize(ladder, goal.weak_order)
@@ -81,12 +78,27 @@ fn pilot(goal: Goal, simulate: fn(Grid) -> F64) -> Ladder {
     result.budget == goal.budget and draw_sample.calls.size == result.samples()
   }
 
+  claim if succeeds {
+    every rung in result.rungs { rung.moments.count == goal.pilot_samples }
+  }
+
   room = goal.budget / first_levels_cost / goal.coarsest_steps
   if room < goal.pilot_samples { fail BudgetTooSmall {} }
 
   var ladder = Ladder.new(goal.coarsest_steps, goal.budget)
   for _ in 1..first_levels { ladder.add_level() }
   sample_levels(edit ladder, [goal.pilot_samples; first_levels], simulate)
+
+  // These are the costs that `room` allowed for, so no level's pilot was cut short.
+  spec cost = goal.coarsest_steps
+  spec first = ladder.rungs[0].moments.count
+  spec second = ladder.rungs[1].moments.count
+  spec third = ladder.rungs[2].moments.count
+  prove ladder.rungs.size == 3 and ladder.rungs[0].cost == cost
+  prove ladder.rungs[1].cost == 3 * cost and ladder.rungs[2].cost == 6 * cost
+  prove ladder.steps == cost * first + 3 * cost * second + 6 * cost * third
+  prove first <= goal.pilot_samples and second <= goal.pilot_samples and third <= goal.pilot_samples
+  prove first == goal.pilot_samples and second == goal.pilot_samples and third == goal.pilot_samples
   ladder
 }
 
@@ -99,6 +111,17 @@ fn sample_levels(edit ladder: Ladder, counts: [Count], simulate: fn(Grid) -> F64
   claim ladder.budget == was.budget
   claim if succeeds { ladder.samples() == was.samples() + draw_sample.calls.size }
   claim if succeeds { ladder.steps > was.steps or buys_nothing(was, counts) }
+
+  // A level only gets fewer samples than were asked for if the budget won't pay for another.
+  claim ladder.rungs.size == was.rungs.size
+  claim if succeeds {
+    every i, rung in ladder.rungs {
+      added = rung.moments.count - was.rungs[i].moments.count
+      rung.cost == was.rungs[i].cost
+        and 0 <= added <= counts[i]
+        and (added == counts[i] or rung.cost > ladder.steps_left())
+    }
+  }
 
   for level, count in counts { ladder.sample(level, count, simulate) }
 }
@@ -116,8 +139,15 @@ pub spec fn is_within(report: Report, tolerance: F64) -> Bool {
   report.sampling_error <= tolerance / 2.0.sqrt() and report.bias <= tolerance / 2.0.sqrt()
 }
 
+// What holds of every report, however its run ended.
+pub spec fn is_sound(report: Report, goal: Goal) -> Bool {
+  accounts_for(report, goal.budget)
+    and report.estimate.is_finite()
+    and every level in report.levels { level.samples >= goal.pilot_samples }
+}
+
 // The table counts every sample that was drawn, and their steps fit the budget.
-pub spec fn accounts_for(report: Report, budget: Int) -> Bool {
+spec fn accounts_for(report: Report, budget: Int) -> Bool {
   draw_sample.calls.size == report.levels.sum(level => level.samples)
     and report.steps == report.levels.sum(level => level.samples * level.steps_per_sample)
     and report.steps <= budget

@@ -10,15 +10,6 @@ fn unlikely_outcome() -> Bool {
   })
 }
 
-// The default pilot usually misses this event. This one sees it about 100 times.
-fn rare_outcome() -> Bool {
-  remedy = Goal { ..aiming_at(0.0001), pilot_samples: 220_000 }
-  is_honest("a chance of 0.00046", normal_cdf(d2(200.0)), remedy, (goal, edit rng) => {
-    share(x => if x > 200.0 { 1.0 } else { 0.0 }, goal, edit rng)
-  })
-}
-
 fn main() -> u8 {
-  verdicts = [unlikely_outcome(), rare_outcome()]
-  if verdicts.has(false) { 1 } else { 0 }
+  if unlikely_outcome() { 0 } else { 1 }
 }

@@ -1,6 +1,7 @@
 // Compares the errors that many runs report with the errors that they make.
 
 import mlmc { Goal, Report, Tolerance }
+import parallel
 import random { Rng }
 
 const runs = 200
@@ -37,13 +38,13 @@ pub fn is_honest<E>(
   name: Str,
   exact: F64,
   goal: Goal,
-  solve: fn(Goal, edit Rng) -> Report fails E,
+  solve: pure fn(Goal, edit Rng) -> Report fails E,
 ) -> Bool fails E {
-  var reports = List<Report>()
-  for run in 0..runs {
+  // Each run has its own stream, so the figures are the same on any number of cores.
+  reports = parallel.filled_by(runs, run => {
     var rng = random.stream(1, run)
-    reports.push(solve(goal, edit rng))
-  }
+    solve(goal, edit rng)
+  })
 
   actual = root_mean_square(reports, report => report.estimate - exact) / goal.tolerance
   reported = root_mean_square(reports, report => report.total_error()) / goal.tolerance

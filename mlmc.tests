@@ -113,6 +113,29 @@ test "a large constant in the outcome doesn't drown the part that varies" {
   expect (pay.estimate - base).is_near(0.02275, 0.002)
 }
 
+// Each step gains 0.00005, and the floats near 1e12 are 0.00012 apart.
+test "a large variable keeps its small steps" {
+  goal = Goal { tolerance: 0.005, budget: 100_000_000, coarsest_steps: 1000 }
+  gain = estimate(1e12, 1.0, (_, _) => 0.05, (_, _) => 0.0, x => x - 1e12, goal, () => 0.0)
+  expect gain.estimate.is_near(0.05, 0.001)
+  expect gain.levels[1..].all(level => level.mean.is_near(0.0, 0.001))
+}
+
+test "a large variable keeps its small steps beside a noisy one" {
+  var rng = random.new(1)
+  gain = estimate_system(
+    start: [0.0, 1.8e9],
+    duration: 1.0,
+    drift: (_, _) => [0.0, 0.00002],
+    noise: (_, _) => [[0.00001], [0.0]],
+    outcome: [x, y] => x + (y - 1.8e9),
+    goal: Goal { tolerance: 0.000002, budget: 100_000_000, coarsest_steps: 256 },
+    normal: () => rng.normal(),
+  )
+
+  expect gain.estimate.is_near(0.00002, 0.000002)
+}
+
 fn mean_square_in(unit: F64) -> Report {
   var rng = random.new(1)
   goal = Goal { tolerance: 0.01 * unit.abs(), budget: 10_000_000, coarsest_steps: 1 }

@@ -1,3 +1,4 @@
+import arrays
 import random
 
 // Hands out the numbers in order.
@@ -47,4 +48,72 @@ test "a pair is two single paths, the coarse one with the noise summed in pairs"
   coarse = single(start, 1.5, steps, swirl, shake, () => next_of(edit coarse_draws))
   expect pair_draws.is_empty() and ends.fine == fine
   for i in 0..2 { expect ends.coarse[i].is_near(coarse[i], 1e-11) }
+}
+
+type Power = Int where 0 <= it <= 64
+
+// A whole number that's also a float, and can be so large that the floats near it are far apart.
+data Whole { digits: i16, power: Power }
+
+fn Whole.value(self) -> i128 { i128(@digits) * (i128(1) << @power) }
+
+data Variable { start: Whole, rate: Whole, strength: Whole }
+
+// Fine steps are of length 1 and the draws are whole, so sums of integers say where a path ends.
+// It may miss by a few of the last digits of the largest value that it had, whatever its steps.
+fn expect_exact_ends(variables: [Variable; 2], coarse_steps: Int, seed: Int) {
+  steps = 2 * coarse_steps
+  var rng = random.new(seed)
+  draws = List.filled_by(steps, _ => (1e6 * rng.normal()).to_int() else panic("not a number"))
+  start = arrays.map(variables, variable => F64(variable.start.value()))
+  rates = arrays.map(variables, variable => F64(variable.rate.value()))
+  strengths = arrays.map(variables, variable => [F64(variable.strength.value())])
+
+  var left = (draws + draws).reversed()
+  alone = single(
+    start,
+    F64(steps),
+    steps,
+    (_, _) => rates,
+    (_, _) => strengths,
+    () => { F64(left.pop() else panic("too many draws")) },
+  )
+
+  ends = pair(
+    start,
+    F64(steps),
+    coarse_steps,
+    (_, _) => rates,
+    (_, _) => strengths,
+    () => { F64(left.pop() else panic("too many draws")) },
+  )
+
+  for i, variable in variables {
+    var exact = variable.start.value(), largest = exact.abs()
+    for draw in draws {
+      exact += variable.rate.value() + variable.strength.value() * draw
+      largest = max(largest, exact.abs())
+    }
+
+    for end in [alone, ends.fine, ends.coarse] {
+      expect end[i].is_near(F64(exact), 4.0 * F64.epsilon() * F64(largest))
+    }
+  }
+}
+
+test "rounding doesn't pile up, in any variable of any path" (variables: [Variable; 2], seed: u32) {
+  expect_exact_ends(variables, each(1, 30, 2000), seed)
+}
+
+// The drift's moves go from far above the last digit of the start or the noise to far below it.
+test "a small drift adds up beside a large start, or large moves of the noise" {
+  power = each(20..=64)
+  zero = Whole { digits: 0, power: 0 }
+  small = Variable { start: zero, rate: Whole { digits: 3, power: 0 }, strength: zero }
+  large = Whole { digits: 1, power }
+  expect_exact_ends(
+    [Variable { ..small, start: large }, Variable { ..small, strength: large }],
+    20_000,
+    1,
+  )
 }

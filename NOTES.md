@@ -2,7 +2,6 @@
 
 ## Open questions
 - It doesn't say whether a run should succeed when all its samples agree. It does, with errors of 0, since an equation with no noise looks just the same as a rare outcome that the pilot missed. Rule 6 leaves that case to the caller.
-- It doesn't say how precise a path has to be. Paths use plain floats, so a variable that starts at 1e12 and gains 0.05 over 1,000 steps never moves, and the run succeeds with errors of 0. The alternative is to carry each step's rounding into the next, which adds work to every step.
 
 ## Rules that must always hold
 1. A coarse path feels the same noise as its fine partner, summed in pairs.
@@ -12,12 +11,13 @@
 5. A run succeeds only if its sampling error and its bias are both within their shares.
 6. The error figures are honest: over many runs, the estimates are about that close to the truth. They come from the samples alone, so this stops where the goal doesn't suit the problem, and a run can then succeed and be far off. It has to hold whenever:
    - a step of level 0 is short beside the equation's fastest change, and one starts wherever it jumps at a set time,
-   - the tolerance is well above what a path loses to rounding, and the estimate's last digit,
+   - the tolerance is well above the last digit of the variables and of the estimate,
    - the pilot has about 100 of the outcomes that matter, however rare or large those are, and
    - the bias shrinks at least as fast as `weak_order` says, from the last two corrections on.
 7. The levels cancel: each coarse path takes its steps at exactly the times of the fine path of the level before it.
 8. A run never succeeds with an estimate that isn't finite.
 9. Every level gets its whole pilot.
+10. What a path loses to rounding doesn't pile up with its number of steps. Changes too small to move a variable one at a time still add up, in every variable of single, fine and coarse paths.
 
 ## Other rules
 - The tolerance is a root mean square error, and is split evenly: sampling error and bias may each be tolerance / √2.

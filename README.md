@@ -76,9 +76,11 @@ The errors are estimates and not bounds, so a good run misses by more than the t
 | A few outcomes that dwarf the rest | Nothing, in one run | The same, for those outcomes. |
 | Bias that shrinks slowly, as where drift or noise isn't smooth | Means that fall by less than half at each level | Lower `weak_order`, say to 0.5. |
 | Bias that grows before it shrinks | Means that change sign at the finest levels | The same. |
-| A variable so large that rounding eats its steps | **Nothing** | Measure it from its start, and add the start back in your functions. |
+| A variable so large that its last digit is near the tolerance | **Nothing** | Measure it from its start, and add the start back in your functions. |
 
-A pilot of only a few samples can misjudge any problem, so keep it to 100 or more. And each step rounds a variable to about 16 digits, which neither error figure counts, so the tolerance has to be well above what that adds up to along a path, and above the estimate's last digit.
+A pilot of only a few samples can misjudge any problem, so keep it to 100 or more.
+
+Floats have about 16 digits, and neither error figure counts that, so the tolerance has to be well above the last digit of the variables and of the estimate. Rounding doesn't pile up with a path's steps, since each step carries what it lost into the next. But a drift has only 16 digits too, so take a variable that it swings to and fro to be as large as the whole distance that it travels.
 
 ## What's proved
 
@@ -97,7 +99,7 @@ Of each sample:
 
 - It takes just the steps that its level is charged for it.
 - It's your `outcome` at the end of a path, however large, or the fine path's outcome minus the coarse one's. If even one variable ends up infinite or NaN, that path's outcome is NaN, and a level fails on any sample that isn't finite.
-- Its paths follow Euler's method, bit for bit as [src/euler.stet](src/euler.stet) states it. Each step has the right time and the state that the last one left.
+- Its paths follow Euler's method, bit for bit as [src/euler.stet](src/euler.stet) states it. Each step has the right time, and the state and the rounding remainder that the last one left.
 - A single or fine path gets new numbers from `normal` at each step. A coarse path draws none, and feels its partner's noise summed in pairs.
 
 The compiler also checks, for a system of two variables, that sampling a level allocates no memory beyond what your functions do.
@@ -114,6 +116,7 @@ The compiler also checks, for a system of two variables, that sampling a level a
 - The arithmetic of means and variances, the two error figures, and where samples go, at weak orders of 1 and less.
 - The join between the proofs of a run and those of a sample: that a run calls the sampling function once for each sample that it counts, and changes neither the steps that it asks for nor the answer. Tests compare a report's steps with the calls that `drift` gets, and repeat a run in huge and tiny units.
 - That `estimate` passes on `start` as it is, and that both functions pass on `normal` as it is.
+- That carrying the remainder keeps rounding from piling up. Single, fine and coarse paths of up to 40,000 steps are compared with exact sums.
 - Which level is named when the sum of the means overflows.
 - That a run gives up only when what's left of its budget wouldn't pay for a finer level's pilot.
 - That a whole run's memory doesn't grow, with over ten million samples or steps in a path (test/memory.stet).

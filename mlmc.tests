@@ -317,7 +317,7 @@ test "a lower weak order covers the bias where the corrections change sign" {
   expect area.estimate.is_near(1.0 / 3.0 - 0.906 / 2.0, area.bias)
 }
 
-// From a start of 1e12, each of these steps would be rounded away.
+// Here `drift` and `noise` would see the gain to 16 digits, and not just to the nearest 0.0001.
 test "small steps count if a large variable is measured from its start" {
   goal = Goal { tolerance: 0.005, budget: 1_000_000, coarsest_steps: 1000, pilot_samples: 2 }
   total = estimate(0.0, 1.0, (_, _) => 0.05, (_, _) => 0.0, gain => 1e12 + gain, goal, () => 0.0)

@@ -1,6 +1,8 @@
 // What the claims mean by a path: Euler's method, as a function of the normal numbers that were
 // drawn. It's never run, and shares no code with the paths that it judges.
 
+import ./paths { Position }
+
 // Where a path of so many steps ends.
 pub spec fn path_end<n, m>(
   start: [F64; n],
@@ -13,7 +15,7 @@ pub spec fn path_end<n, m>(
   require 1 <= steps <= Int.max_value(), draws.size == m * steps
 
   dt = duration / F64(steps)
-  walk(start, dt, increments<m>(draws, steps, dt), drift, noise)
+  walk(start, dt, increments<m>(draws, steps, dt), drift, noise).state
 }
 
 // Where a path ends if its noise is that of a partner with twice as many steps, summed in pairs.
@@ -28,7 +30,7 @@ pub spec fn coarse_path_end<n, m>(
   require 1 <= 2 * steps <= Int.max_value(), draws.size == m * 2 * steps
 
   partner = increments<m>(draws, 2 * steps, duration / F64(2 * steps))
-  walk(start, duration / F64(steps), summed_in_pairs(partner), drift, noise)
+  walk(start, duration / F64(steps), summed_in_pairs(partner), drift, noise).state
 }
 
 // Takes a step of length dt for each move of the noise in `dws`, starting at time 0.
@@ -38,41 +40,49 @@ pub spec fn walk<n, m>(
   dws: [[F64; m]],
   drift: fn(F64, [F64; n]) -> [F64; n],
   noise: fn(F64, [F64; n]) -> [[F64; m]; n],
-) -> [F64; n] {
+) -> Position<n> {
   require dws.size <= Int.max_value()
 
-  dw = dws.last() else return start
-  state = walk(start, dt, dws[..dws.size - 1], drift, noise)
+  dw = dws.last() else return Position { state: start, remainder: [0.0; n] }
+  at = walk(start, dt, dws[..dws.size - 1], drift, noise)
   time = F64(dws.size - 1) * dt
-  moved(state, drift(time, state), dt, noise(time, state), dw)
+  moved(at, drift(time, at.state), dt, noise(time, at.state), dw)
 }
 
-// One step: state + rates * dt + strengths * dw.
+// One step adds rates * dt + strengths * dw to the state, along with the last step's remainder. Its
+// own remainder is all that, less how far the state really moved.
 pub spec fn moved<n, m>(
-  state: [F64; n],
+  at: Position<n>,
   rates: [F64; n],
   dt: F64,
   strengths: [[F64; m]; n],
   dw: [F64; m],
-) -> [F64; n] {
+) -> Position<n> {
   claim every i in 0..n {
-    identical(result[i], state[i] + with_noise(rates[i] * dt, strengths[i], dw, m))
+    steady = rates[i] * dt + at.remainder[i]
+    jolt = by_noise(strengths[i], dw, m)
+    identical(result.state[i], at.state[i] + (steady + jolt))
+      and identical(result.remainder[i], jolt - (result.state[i] - at.state[i]) + steady)
   }
 
-  var next = state
+  var next = at
   for i in 0..n {
-    next[i] = state[i] + with_noise(rates[i] * dt, strengths[i], dw, m)
+    steady = rates[i] * dt + at.remainder[i]
+    jolt = by_noise(strengths[i], dw, m)
+    next.state[i] = at.state[i] + (steady + jolt)
+    next.remainder[i] = jolt - (next.state[i] - at.state[i]) + steady
   }
 
   next
 }
 
-// How far one variable is moved by its drift and by the first `sources` sources of noise.
-pub spec fn with_noise<m>(by_drift: F64, strengths: [F64; m], dw: [F64; m], sources: Int) -> F64 {
+// How far one variable is moved by the first `sources` sources of noise.
+pub spec fn by_noise<m>(strengths: [F64; m], dw: [F64; m], sources: Int) -> F64 {
   require 0 <= sources <= m
 
-  if sources == 0 { return by_drift }
-  with_noise(by_drift, strengths, dw, sources - 1) + strengths[sources - 1] * dw[sources - 1]
+  if sources == 0 { return 0.0 }
+  if sources == 1 { return strengths[0] * dw[0] }
+  by_noise(strengths, dw, sources - 1) + strengths[sources - 1] * dw[sources - 1]
 }
 
 // How far the noise moves in each step. The draws are used in order, and each is used once.

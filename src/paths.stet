@@ -1,10 +1,16 @@
 // Simulates paths of dX = drift(t, X) dt + noise(t, X) dW by the Euler-Maruyama method. X has n
 // components, and W has m independent sources of noise.
 
-import ./euler { coarse_path_end, increments, moved, path_end, summed_in_pairs, walk, with_noise }
+import ./euler { by_noise, coarse_path_end, increments, moved, path_end, summed_in_pairs, walk }
 
 // Row i says how strongly each source of noise moves component i.
 pub type Matrix<n, m> = [[F64; m]; n]
+
+// How far a path has come. `remainder` is what rounding has left out of each variable so far. It
+// goes into the next step, so changes that are too small to move a variable still add up.
+pub data Position<n> { state: [F64; n], remainder: [F64; n] }
+
+fn starting_at<n>(start: [F64; n]) -> Position<n> { Position { state: start, remainder: [0.0; n] } }
 
 // Returns where one path ends.
 pub fn single<n, m>(
@@ -22,24 +28,24 @@ pub fn single<n, m>(
   claim identical(result, path_end(start, duration, steps, draws(), drift, noise))
 
   dt = duration / F64(steps)
-  var state = start
+  var at = starting_at(start)
   for index in 0..steps {
     invariant draws().size == m * index
-    invariant identical(state, walk(start, dt, increments<m>(draws(), index, dt), drift, noise))
+    invariant identical(at, walk(start, dt, increments<m>(draws(), index, dt), drift, noise))
 
     spec earlier = increments<m>(draws(), index, dt)
     dw = increment<m>(dt, normal)
-    state = step(state, F64(index) * dt, dt, dw, drift, noise)
+    at = step(at, F64(index) * dt, dt, dw, drift, noise)
 
     // The new draws add this step's noise, and leave that of the earlier steps as it was.
     spec now = increments<m>(draws(), index + 1, dt)
     prove identical(now[..index], earlier) and identical(now[index], dw)
   }
 
-  state
+  at.state
 }
 
-pub data Pair<n> { fine: [F64; n], coarse: [F64; n] }
+pub data Pair<T> { fine: T, coarse: T }
 
 // Returns where two paths end. The fine one takes two steps for each step of the coarse one.
 pub fn pair<n, m>(
@@ -49,7 +55,7 @@ pub fn pair<n, m>(
   drift: fn(F64, [F64; n]) -> [F64; n],
   noise: fn(F64, [F64; n]) -> Matrix<n, m>,
   normal: fn() -> F64,
-) -> Pair<n> {
+) -> Pair<[F64; n]> {
   require coarse_steps >= 1
 
   claim step.calls.size == 3 * coarse_steps
@@ -66,19 +72,19 @@ pub fn pair<n, m>(
 
   dt = duration / F64(coarse_steps)
   half = duration / F64(2 * coarse_steps)
-  var states = Pair { fine: start, coarse: start }
+  var at = Pair { fine: starting_at(start), coarse: starting_at(start) }
   for index in 0..coarse_steps {
     spec dws = increments<m>(draws(), 2 * index, half)
 
     // Stating the counts keeps their proofs quick, beside the long ones about the paths.
     invariant step.calls.size == 3 * index and draws().size == m * 2 * index
-    invariant identical(states.fine, walk(start, half, dws, drift, noise))
-    invariant identical(states.coarse, walk(start, dt, summed_in_pairs(dws), drift, noise))
+    invariant identical(at.fine, walk(start, half, dws, drift, noise))
+    invariant identical(at.coarse, walk(start, dt, summed_in_pairs(dws), drift, noise))
 
     spec earlier = increments<m>(draws(), 2 * index, half)
     first = increment<m>(half, normal)
     second = increment<m>(half, normal)
-    states = step_pair(states, index, dt, half, first, second, drift, noise)
+    at = step_pair(at, index, dt, half, first, second, drift, noise)
 
     // The new draws add this step's noise to each path, and leave the earlier steps' as it was.
     spec now = increments<m>(draws(), 2 * index + 2, half)
@@ -88,12 +94,12 @@ pub fn pair<n, m>(
     prove identical(summed_in_pairs(now)[index], summed(first, second))
   }
 
-  states
+  Pair { fine: at.fine.state, coarse: at.coarse.state }
 }
 
 // Moves both paths over the coarse step `index`, given the noise for each half of it.
 fn step_pair<n, m>(
-  states: Pair<n>,
+  at: Pair<Position<n>>,
   index: Int,
   dt: F64,
   half: F64,
@@ -101,21 +107,21 @@ fn step_pair<n, m>(
   second: [F64; m],
   drift: fn(F64, [F64; n]) -> [F64; n],
   noise: fn(F64, [F64; n]) -> Matrix<n, m>,
-) -> Pair<n> {
+) -> Pair<Position<n>> {
   claim step.calls.size == 3 and draw_normal never called
 
-  // Each path goes on from its own state, and the coarse one feels the sum of the fine one's noise.
-  spec middle = step(states.fine, F64(2 * index) * half, half, first, drift, noise)
+  // Each path goes on from its own position, and the coarse one feels the fine one's noise, summed.
+  spec middle = step(at.fine, F64(2 * index) * half, half, first, drift, noise)
   spec both = summed(first, second)
 
   claim identical(result.fine, step(middle, F64(2 * index + 1) * half, half, second, drift, noise))
-  claim identical(result.coarse, step(states.coarse, F64(index) * dt, dt, both, drift, noise))
+  claim identical(result.coarse, step(at.coarse, F64(index) * dt, dt, both, drift, noise))
 
   // A time is always a step's number times its length. The levels only cancel if paths with the
   // same steps round their times alike, since `drift` or `noise` may jump at one of them.
-  halfway = step(states.fine, F64(2 * index) * half, half, first, drift, noise)
+  halfway = step(at.fine, F64(2 * index) * half, half, first, drift, noise)
   fine = step(halfway, F64(2 * index + 1) * half, half, second, drift, noise)
-  coarse = step(states.coarse, F64(index) * dt, dt, summed(first, second), drift, noise)
+  coarse = step(at.coarse, F64(index) * dt, dt, summed(first, second), drift, noise)
   Pair { fine, coarse }
 }
 
@@ -149,33 +155,39 @@ pub spec fn draws() -> [F64] { draw_normal.calls.map(call => call.result else F6
 
 // This is the step that a budget counts.
 fn step<n, m>(
-  state: [F64; n],
+  at: Position<n>,
   time: F64,
   dt: F64,
   dw: [F64; m],
   drift: fn(F64, [F64; n]) -> [F64; n],
   noise: fn(F64, [F64; n]) -> Matrix<n, m>,
-) -> [F64; n] {
-  claim identical(result, moved(state, drift(time, state), dt, noise(time, state), dw))
+) -> Position<n> {
+  claim identical(result, moved(at, drift(time, at.state), dt, noise(time, at.state), dw))
 
-  rates = drift(time, state)
-  strengths = noise(time, state)
-  var next = state
+  rates = drift(time, at.state)
+  strengths = noise(time, at.state)
+  var next = at
   for i in 0..n {
-    spec whole = moved(state, rates, dt, strengths, dw)
+    spec whole = moved(at, rates, dt, strengths, dw)
 
     invariant every j in 0..n {
-      identical(next[j], if j < i { whole[j] } else { state[j] })
+      identical(next.state[j], if j < i { whole.state[j] } else { at.state[j] })
+        and identical(next.remainder[j], if j < i { whole.remainder[j] } else { at.remainder[j] })
     }
 
-    var change = rates[i] * dt
-    for source in 0..m {
-      invariant identical(change, with_noise(rates[i] * dt, strengths[i], dw, source))
+    // Starting the sum from its first term, and not from 0, saves an addition.
+    var jolt = if m == 0 { 0.0 } else { strengths[i][0] * dw[0] }
+    for source in 1..m {
+      invariant identical(jolt, by_noise(strengths[i], dw, min(source, m)))
 
-      change += strengths[i][source] * dw[source]
+      jolt += strengths[i][source] * dw[source]
     }
 
-    next[i] += change
+    // This is Kahan's summation, but the remainder is taken from the two parts of the change and
+    // not from their rounded sum. Otherwise a small drift would be lost beside a large jolt.
+    steady = rates[i] * dt + at.remainder[i]
+    next.state[i] += steady + jolt
+    next.remainder[i] = jolt - (next.state[i] - at.state[i]) + steady
   }
 
   next

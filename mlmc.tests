@@ -252,6 +252,20 @@ test "a run fails if its answer is lost in adding up huge corrections" {
     and (failure.report.estimate - 1.0).abs() <= failure.report.total_error()
 }
 
+// The chance is 0.00046, so the default pilot usually misses it, as this one does.
+test "a rare outcome that was missed isn't reported as impossible" {
+  var rng = random.new(1)
+  expect estimate(
+    start: 100.0,
+    duration: 1.0,
+    drift: (_, price) => 0.05 * price,
+    noise: (_, price) => 0.2 * price,
+    outcome: price => if price > 200.0 { 1.0 } else { 0.0 },
+    goal: Goal { tolerance: 0.0001, budget: 100_000_000 },
+    normal: () => rng.normal(),
+  ) fails _
+}
+
 // The next three tests show the signs that README.md gives of a goal that doesn't suit its problem.
 // test/remedies.stet tries the remedies.
 test "steps that are unstable show as huge variances" {

@@ -266,6 +266,54 @@ test "a rare outcome that was missed isn't reported as impossible" {
   ) fails _
 }
 
+// Three samples each of 1, 2 and 4 steps draw 21 numbers. A kick adds 1 to one of them, or takes 1.
+data Kick { draw: DrawIndex, is_up: Bool }
+type DrawIndex = Int where 0 <= it < 21
+type Kicks = List<Kick> where it.size <= 3
+
+// The noise moves one variable, and only in some quarters of the time. So paths can part and meet
+// again, and the fine ones can differ when the coarse ones don't, or the other way round.
+test "samples that all agree are refused just when a level's paths ended apart" (
+  kicks: Kicks,
+  is_noisy: [Bool; 4],
+) {
+  var draws = List.filled(21, each(0, 1))
+  for kick in kicks {
+    draws[kick.draw] += if kick.is_up { 1 } else { -1 }
+  }
+
+  var rest = copy draws, have_varied = false
+  for steps in [1, 2, 4] {
+    ends = List.filled_by(3, _ => {
+      var end = 0
+      for step in 0..steps {
+        draw = rest.remove(0)
+        if is_noisy[4 * step / steps] { end += draw }
+      }
+
+      end
+    })
+
+    if ends.min() != ends.max() { have_varied = true }
+  }
+
+  var strengths = [[0.0]; 2], is_refused = false
+  strengths[each(0, 1)] = [1.0]
+  _ = estimate_system(
+    start: [0.0, 0.0],
+    duration: 4.0,
+    drift: (_, _) => [0.0, 0.0],
+    noise: (time, _) => if is_noisy[time.to_int_clamped(0, 3)] { strengths } else { [[0.0]; 2] },
+    outcome: _ => 7.0,
+    goal: Goal { tolerance: 0.01, budget: 30, coarsest_steps: 1, pilot_samples: 3 },
+    normal: () => F64(draws.remove(0)),
+  ) catch _ {
+    is_refused = true
+  }
+
+  expect is_refused == have_varied
+}
+
 // The next three tests show the signs that README.md gives of a goal that doesn't suit its problem.
 // test/remedies.stet tries the remedies.
 test "steps that are unstable show as huge variances" {

@@ -54,7 +54,7 @@ fn next_of(edit numbers: List<F64>) -> F64 { numbers.pop() else 0.0 }
 
 // Memory can't grow with a level's samples or their steps, since taking them allocates nothing. The
 // claim is here so that callers' own functions stay free to allocate.
-pub fn sample_without_allocating(edit ladder: Ladder, level: Int, count: Int, start: [F64; 2]) {
+pub fn sample_without_allocating(edit ladder: Ladder<2>, level: Int, count: Int, start: [F64; 2]) {
   claim never allocates
 
   ladder.sample(level, count, grid => {

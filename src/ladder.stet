@@ -1,5 +1,6 @@
 // The levels of a run, their samples, and the budget that pays for them.
 
+import ./ends { Ends }
 import ./moments { Moments }
 
 pub type Steps = Int where it >= 1
@@ -34,16 +35,25 @@ pub spec fn Grid.is_charged(self, charge: Int) -> Bool {
   }
 }
 
+// An outcome or a correction, and the state that its path ended in. For a pair, that's the fine
+// path.
+pub data Sample<n> { value: F64, end: [F64; n] }
+
 // One level's samples, and the steps that each of them costs.
-pub type Rung { pub readonly grid: Grid, pub readonly cost: Steps, pub readonly moments: Moments }
+pub type Rung<n> {
+  pub readonly grid: Grid,
+  pub readonly cost: Steps,
+  pub readonly moments: Moments,
+  pub readonly ends: Ends<n> = :unseen,
+}
   claim @grid.is_charged(@cost)
 
-fn Rung.new(grid: Grid) -> Rung { Rung { grid, cost: grid.cost(), moments: Moments.new() } }
+fn Rung.new(grid: Grid) -> Rung<n> { Rung { grid, cost: grid.cost(), moments: Moments.new() } }
 
-pub type Ladder {
+pub type Ladder<n> {
   pub readonly budget: Int,
   pub readonly steps: Int = 0,
-  pub readonly rungs: List<Rung>,
+  pub readonly rungs: List<Rung<n>>,
 } where rungs.size >= 1
   claim 0 <= @steps <= @budget
   claim @steps == @rungs.sum(rung => rung.moments.count * rung.cost)
@@ -64,7 +74,7 @@ pub NotFinite is Shown {
   }
 }
 
-pub fn Ladder.new(coarsest_steps: Steps, budget: Int) -> Ladder {
+pub fn Ladder.new(coarsest_steps: Steps, budget: Int) -> Ladder<n> {
   require budget >= 0
 
   Ladder { budget, rungs: [Rung.new(:single(coarsest_steps))] }
@@ -86,7 +96,7 @@ pub fn Ladder.add_level(edit self) {
 }
 
 // Adds `wanted` samples to a level, or as many as the budget has room for.
-pub fn Ladder.sample(edit self, level: Int, wanted: Int, simulate: fn(Grid) -> F64) {
+pub fn Ladder.sample(edit self, level: Int, wanted: Int, simulate: fn(Grid) -> Sample<n>) {
   require 0 <= level < @rungs.size, wanted >= 0
 
   // How many samples are kept doesn't depend on their values.
@@ -100,68 +110,76 @@ pub fn Ladder.sample(edit self, level: Int, wanted: Int, simulate: fn(Grid) -> F
   // The samples are of this level's grid, and all go into its average and no other.
   claim before draw_sample(grid, _) { grid == rung.grid }
   claim if succeeds {
-    identical(@rungs[level].moments, rung.moments.plus_all(drawn()))
+    identical(@rungs[level].moments, rung.moments.plus_all(drawn<n>()))
   }
 
   claim identical(@rungs, (old @rungs).with_item_at(level, Rung {
     ..rung,
     moments: @rungs[level].moments,
+    ends: @rungs[level].ends,
   }))
 
   // It fails for any sample that isn't finite, and only if the average can't be kept.
   claim if succeeds {
-    every draw_sample returned value { value.is_finite() }
+    every draw_sample<n> returned sample { sample.value.is_finite() }
   }
 
-  claim if fails { not rung.moments.plus_all(drawn()).is_finite() }
+  claim if fails { not rung.moments.plus_all(drawn<n>()).is_finite() }
 
   claim if succeeds { @samples() == (old self).samples() + draw_sample.calls.size }
   claim @budget == old @budget and @steps >= old @steps
   claim if succeeds and wanted >= 1 and rung.cost <= old @steps_left() { @steps > old @steps }
 
-  Rung { grid, cost, moments } = @rungs[level]
+  cost = @rungs[level].cost
   count = min(wanted, @steps_left() / cost)
-  grown = with_samples(moments, count, grid, simulate) else fail NotFinite { level }
-  @rungs[level].moments = grown
+  grown = with_samples(@rungs[level], count, simulate) else fail NotFinite { level }
+  @rungs[level].moments = grown.moments
+  @rungs[level].ends = grown.ends
   @steps += count * cost
 }
 
 // Returns none at the first sample that can't be averaged. Going on without it would bias the mean.
-fn with_samples(moments: Moments, count: Int, grid: Grid, simulate: fn(Grid) -> F64) -> Moments? {
+fn with_samples<n>(rung: Rung<n>, count: Int, simulate: fn(Grid) -> Sample<n>) -> Rung<n>? {
   require count >= 0
 
   claim if result is some(grown) {
-    grown.count == moments.count + count
+    grown.moments.count == rung.moments.count + count
       and draw_sample.calls.size == count
-      and identical(grown, moments.plus_all(drawn()))
-      and every draw_sample returned value { value.is_finite() }
+      and identical(grown.moments, rung.moments.plus_all(drawn<n>()))
+      and every draw_sample<n> returned sample { sample.value.is_finite() }
   } else {
-    not moments.plus_all(drawn()).is_finite()
+    not rung.moments.plus_all(drawn<n>()).is_finite()
   }
 
   claim before Moments.add(_, value) {
-    last draw_sample returned sample and identical(sample, value)
+    last draw_sample<n> returned sample and identical(sample.value, value)
   }
 
-  var so_far = moments
+  var moments = rung.moments, ends = rung.ends
   for _ in 0..count {
-    invariant identical(so_far, moments.plus_all(drawn()))
+    invariant identical(moments, rung.moments.plus_all(drawn<n>()))
 
-    spec earlier = drawn()
-    so_far.add(draw_sample(grid, simulate))
-    prove identical(drawn()[..earlier.size], earlier)
-    if not so_far.is_finite() { return none }
+    spec earlier = drawn<n>()
+    sample = draw_sample(rung.grid, simulate)
+    moments.add(sample.value)
+    ends = ends.plus(sample.end)
+    prove identical(drawn<n>()[..earlier.size], earlier)
+    if not moments.is_finite() { return none }
   }
 
-  so_far
+  Rung { ..rung, moments, ends }
 }
 
 // Every sample is drawn here, so that claims can count them.
-internal fn draw_sample(grid: Grid, simulate: fn(Grid) -> F64) -> F64 { simulate(grid) }
+internal fn draw_sample<n>(grid: Grid, simulate: fn(Grid) -> Sample<n>) -> Sample<n> {
+  simulate(grid)
+}
 
-pub proof fn draw_sample_changes_nothing(grid: Grid, simulate: fn(Grid) -> F64) {
+pub proof fn draw_sample_changes_nothing<n>(grid: Grid, simulate: fn(Grid) -> Sample<n>) {
   claim identical(draw_sample(grid, simulate), simulate(grid))
 }
 
-// The samples that a call has drawn so far, in order.
-spec fn drawn() -> [F64] { draw_sample.calls.map(call => call.result else F64.nan()) }
+// The values of the samples that a call has drawn so far, in order.
+spec fn drawn<n>() -> [F64] {
+  draw_sample<n>.calls.map(call => call.result?.value else F64.nan())
+}

@@ -1,5 +1,7 @@
+import ./helpers { worth }
+
 test "each level halves the step, and pays for both paths of a pair" {
-  var ladder = Ladder.new(5, 1000)
+  var ladder = Ladder<1>.new(5, 1000)
   ladder.add_level()
   ladder.add_level()
   expect ladder.rungs.map(rung => rung.grid.fine_steps()) == [5, 10, 20]
@@ -7,30 +9,41 @@ test "each level halves the step, and pays for both paths of a pair" {
 }
 
 test "the budget can be spent to its last step, and no further" {
-  var ladder = Ladder.new(4, each(12, 15))
-  ladder.sample(0, Int.max_value(), _ => 1.0)
+  var ladder = Ladder<1>.new(4, each(12, 15))
+  ladder.sample(0, Int.max_value(), _ => worth(1.0))
   expect ladder.steps == 12 and ladder.rungs[0].moments.count == 3
 }
 
 test "an outlier counts like any other sample" {
-  var ladder = Ladder.new(1, 10), values: List<F64> = [0.0, 0.0, 0.0, 4e100]
-  ladder.sample(0, 4, _ => values.remove(0))
+  var ladder = Ladder<1>.new(1, 10), values: List<F64> = [0.0, 0.0, 0.0, 4e100]
+  ladder.sample(0, 4, _ => worth(values.remove(0)))
   expect ladder.rungs[0].moments.mean == 1e100
 }
 
 test "a sample that can't be averaged stops the work at once" {
-  var ladder = Ladder.new(1, 1000)
+  var ladder = Ladder<1>.new(1, 1000)
   var values: List<F64> = [1.0, each(F64.nan(), F64.infinity(), 1e200), 2.0]
   ladder.add_level()
-  expect ladder.sample(1, 3, _ => values.remove(0)) fails NotFinite { level: 1 }
+  expect ladder.sample(1, 3, _ => worth(values.remove(0))) fails NotFinite { level: 1 }
   expect values == [2.0]
+}
+
+test "each level remembers where its own paths ended, from one round to the next" {
+  var ladder = Ladder<1>.new(1, 1000)
+  ladder.add_level()
+  for level, end in [3.0, 4.0] {
+    ladder.sample(level, 2, _ => Sample { value: 0.0, end: [end] })
+  }
+
+  ladder.sample(1, 2, _ => Sample { value: 0.0, end: [3.0] })
+  expect ladder.rungs[0].ends == :all_at([3.0]) and ladder.rungs[1].ends == :varied
 }
 
 type Action = add_level | sample(u8, u8)
 type Actions = List<Action> where it.size <= 30
 
 test "it agrees with paying for one sample at a time" (budget: u16, actions: Actions) {
-  var ladder = Ladder.new(2, budget), simulated = 0
+  var ladder = Ladder<1>.new(2, budget), simulated = 0
   var costs: List<Int> = [2], counts: List<Int> = [0], left = Int(budget)
   for action in actions {
     match action {
@@ -43,7 +56,7 @@ test "it agrees with paying for one sample at a time" (budget: u16, actions: Act
         index = Int(pick) % costs.size
         ladder.sample(index, wanted, grid => {
           simulated += grid.cost()
-          1.0
+          worth(1.0)
         })
 
         for _ in 0..wanted {

@@ -28,7 +28,7 @@ pub data Report {
   levels: List<Level>,  // The coarsest comes first.
 }
 
-pub fn summarize(ladder: Ladder, weak_order: WeakOrder) -> Report {
+pub fn summarize<n>(ladder: Ladder<n>, weak_order: WeakOrder) -> Report {
   require ladder.rungs.size >= 3
 
   claim result.steps == ladder.steps
@@ -73,7 +73,7 @@ pub fn overflowing_level(levels: [Level]) -> Int? {
   none
 }
 
-fn level_of(rung: Rung) -> Level {
+fn level_of<n>(rung: Rung<n>) -> Level {
   Level {
     steps_per_path: rung.grid.fine_steps(),
     steps_per_sample: rung.cost,

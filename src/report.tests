@@ -1,9 +1,11 @@
+import ./helpers { worth }
+
 // Makes a ladder with two samples at each level.
-fn ladder_of(samples: [[F64; 2]]) -> Ladder {
-  var ladder = Ladder.new(1, Int.max_value())
+fn ladder_of(samples: [[F64; 2]]) -> Ladder<1> {
+  var ladder = Ladder<1>.new(1, Int.max_value())
   for level, two in samples {
     if level > 0 { ladder.add_level() }
-    for value in two { ladder.sample(level, 1, _ => value) }
+    for value in two { ladder.sample(level, 1, _ => worth(value)) }
   }
 
   ladder

@@ -1,6 +1,6 @@
 // Takes a run from its pilot samples to its report.
 
-import ./ladder { Grid, Ladder, NotFinite, draw_sample }
+import ./ladder { Grid, Ladder, NotFinite, Sample, draw_sample }
 import ./plan { Count, Goal, next_move }
 import ./report { Report, overflowing_level, summarize }
 
@@ -29,7 +29,7 @@ pub OutOfBudget is Shown {
 }
 
 // Each call of `simulate` returns a new sample of the level that has that grid.
-pub fn to_goal(goal: Goal, simulate: fn(Grid) -> F64) -> Report {
+pub fn to_goal<n>(goal: Goal, simulate: fn(Grid) -> Sample<n>) -> Report {
   claim terminates
   claim if succeeds { is_within(result, goal.tolerance) and is_sound(result, goal) }
 
@@ -38,15 +38,18 @@ pub fn to_goal(goal: Goal, simulate: fn(Grid) -> F64) -> Report {
   }
 
   claim (fails BudgetTooSmall) == (goal.budget < 10 * goal.coarsest_steps * goal.pilot_samples)
-  claim before Ladder.add_level(ladder) {
+  claim before Ladder<n>.add_level(ladder) {
     ladder.rungs.size < 3 or summarize(ladder, goal.weak_order).bias > goal.tolerance / 2.0.sqrt()
   }
 
   // However it ends, its report is the latest summary, at the goal's weak order.
-  claim before summarize(_, order) { identical(order, goal.weak_order) }
-  claim if succeeds { last summarize returned found and identical(result, found) }
+  claim before summarize<n>(_, order) { identical(order, goal.weak_order) }
+  claim if succeeds {
+    last summarize<n> returned found and identical(result, found)
+  }
+
   claim if fails OutOfBudget { report } {
-    last summarize returned found and identical(report, found)
+    last summarize<n> returned found and identical(report, found)
   }
 
   var ladder = pilot(goal, simulate)
@@ -72,7 +75,7 @@ pub fn to_goal(goal: Goal, simulate: fn(Grid) -> F64) -> Report {
   }
 }
 
-fn pilot(goal: Goal, simulate: fn(Grid) -> F64) -> Ladder {
+fn pilot<n>(goal: Goal, simulate: fn(Grid) -> Sample<n>) -> Ladder<n> {
   claim (fails BudgetTooSmall) == (goal.budget < 10 * goal.coarsest_steps * goal.pilot_samples)
   claim if succeeds {
     result.budget == goal.budget and draw_sample.calls.size == result.samples()
@@ -85,7 +88,7 @@ fn pilot(goal: Goal, simulate: fn(Grid) -> F64) -> Ladder {
   room = goal.budget / first_levels_cost / goal.coarsest_steps
   if room < goal.pilot_samples { fail BudgetTooSmall {} }
 
-  var ladder = Ladder.new(goal.coarsest_steps, goal.budget)
+  var ladder = Ladder<n>.new(goal.coarsest_steps, goal.budget)
   for _ in 1..first_levels { ladder.add_level() }
   sample_levels(edit ladder, [goal.pilot_samples; first_levels], simulate)
 
@@ -103,7 +106,7 @@ fn pilot(goal: Goal, simulate: fn(Grid) -> F64) -> Ladder {
 }
 
 // Adds so many samples to each level, or as many as the budget has room for.
-fn sample_levels(edit ladder: Ladder, counts: [Count], simulate: fn(Grid) -> F64) {
+fn sample_levels<n>(edit ladder: Ladder<n>, counts: [Count], simulate: fn(Grid) -> Sample<n>) {
   require counts.size == ladder.rungs.size
 
   spec was = old ladder
@@ -127,7 +130,7 @@ fn sample_levels(edit ladder: Ladder, counts: [Count], simulate: fn(Grid) -> F64
 }
 
 // None of these counts asks for a sample that the budget has room for.
-spec fn buys_nothing(ladder: Ladder, counts: [Count]) -> Bool {
+spec fn buys_nothing<n>(ladder: Ladder<n>, counts: [Count]) -> Bool {
   require counts.size <= ladder.rungs.size
 
   every i, count in counts {

@@ -1,4 +1,10 @@
 import random
+import ./helpers { worth }
+
+// Makes a run whose paths all end alike, from just its samples' values.
+fn run_with(goal: Goal, value_of: fn(Grid) -> F64) -> Report {
+  to_goal(goal, grid => worth(value_of(grid)))
+}
 
 // Samples a made-up process, whose paths of n steps have a mean outcome of `bias / n`.
 fn sample_of(grid: Grid, bias: F64, spread: F64, edit rng: random.Rng) -> F64 {
@@ -12,7 +18,7 @@ test "levels are added until the bias is within its share, and no further" {
   (tolerance, finest) = each((1.0, 16), (0.089, 16), (0.088, 32), (0.01, 256))
   var rng = random.new(1)
   report =
-    to_goal(Goal { tolerance, budget: 1_000_000 }, grid => sample_of(grid, 1.0, 0.0, edit rng))
+    run_with(Goal { tolerance, budget: 1_000_000 }, grid => sample_of(grid, 1.0, 0.0, edit rng))
   expect report.levels.last()?.steps_per_path == finest
   expect report.estimate == 1.0 / F64(finest)
 }
@@ -21,7 +27,7 @@ test "levels are added until the bias is within its share, and no further" {
 test "a lower weak order takes more levels to bring the bias within its share" {
   (order, finest) = each((0.75, 16), (0.5, 64), (0.25, 4096))
   goal = Goal { tolerance: 0.2, budget: 1_000_000, pilot_samples: 2, weak_order: order }
-  report = to_goal(goal, grid => match grid {
+  report = run_with(goal, grid => match grid {
     :single(steps) => F64(steps).pow(-order)
     :pair(steps) => F64(2 * steps).pow(-order) - F64(steps).pow(-order)
   })
@@ -34,7 +40,7 @@ test "at any weak order, the noise in the bias is about a third of the sampling 
   order = each(1.0, 0.75, 0.5)
   var rng = random.new(1)
   goal = Goal { tolerance: 0.2, budget: 10_000_000, pilot_samples: 100, weak_order: order }
-  report = to_goal(goal, grid => rng.normal() * if grid is :single(_) { 30.0 } else { 1.5 })
+  report = run_with(goal, grid => rng.normal() * if grid is :single(_) { 30.0 } else { 1.5 })
   finest = report.levels[report.levels.size - 1]
   bias_noise = finest.standard_error() / (2.0.pow(order) - 1.0)
   expect (bias_noise / report.sampling_error).is_near(1.0 / 3.0, 0.02)
@@ -43,12 +49,12 @@ test "at any weak order, the noise in the bias is about a third of the sampling 
 test "every level gets the whole of a large pilot, even one that's added later" {
   var rng = random.new(1)
   goal = Goal { tolerance: 0.05, budget: 1_000_000, pilot_samples: 3000 }
-  report = to_goal(goal, grid => sample_of(grid, 1.0, 0.0, edit rng))
+  report = run_with(goal, grid => sample_of(grid, 1.0, 0.0, edit rng))
   expect report.levels.map(level => level.samples) == [3000, 3000, 3000, 3000]
 }
 
 test "the budget has to cover the pilot" {
-  expect to_goal(Goal { tolerance: 1.0, budget: 40_000 }, _ => 0.0).steps == 40_000
+  expect run_with(Goal { tolerance: 1.0, budget: 40_000 }, _ => 0.0).steps == 40_000
 
   most = Int.max_value()
   goal = each(
@@ -56,13 +62,13 @@ test "the budget has to cover the pilot" {
     Goal { tolerance: 1.0, budget: most, coarsest_steps: most, pilot_samples: most },
   )
 
-  expect to_goal(goal, _ => panic("nothing should be simulated")) fails BudgetTooSmall {}
+  expect run_with(goal, _ => panic("nothing should be simulated")) fails BudgetTooSmall {}
 }
 
 test "a budget that runs out was spent on both errors" {
   var rng = random.new(each(0..3))
   goal = Goal { tolerance: 1e-150, budget: 1_000_000, pilot_samples: 20 }
-  expect to_goal(goal, grid => sample_of(grid, 1.0, 1.0, edit rng)) fails OutOfBudget { report }
+  expect run_with(goal, grid => sample_of(grid, 1.0, 1.0, edit rng)) fails OutOfBudget { report }
     and 950_000 < report.steps <= 1_000_000
     and report.sampling_error < 0.005
     and report.levels.any(level => 1.0 / F64(level.steps_per_path) < 0.005)
@@ -78,7 +84,7 @@ test "a run fails at the first level that takes the sum out of range, and only t
   means = first_four.map(quarters => Int(quarters)) + [0, 0]
   goal = Goal { tolerance: 1e300, budget: each(80, 10_000), pilot_samples: 2 }
   var failed_level: Int? = none
-  _ = to_goal(goal, grid => {
+  _ = run_with(goal, grid => {
     level = [4, 8, 16, 32, 64, 128].find(grid.fine_steps()) else panic("too many levels")
     F64(means[level]) * 2.0.powi(1022)
   }) catch failure {
@@ -113,7 +119,7 @@ test "a run keeps the rules, however it ends" (
   }
 
   var rng = random.new(seed), seen = Map<Int, List<F64>>(), is_met = true
-  report = to_goal(goal, grid => {
+  report = run_with(goal, grid => {
     value = sample_of(grid, F64(bias), F64(spread), edit rng)
     seen.get_or_insert(grid.fine_steps(), []).push(value)
     value

@@ -1,7 +1,7 @@
 // Turns a level's paths into one sample: an outcome, or a correction to one.
 
 import ./euler { coarse_path_end, path_end }
-import ./ladder { Grid }
+import ./ladder { Grid, Sample }
 import ./paths { Matrix }
 
 pub fn simulate<n, m>(
@@ -12,15 +12,18 @@ pub fn simulate<n, m>(
   noise: fn(F64, [F64; n]) -> Matrix<n, m>,
   outcome: fn([F64; n]) -> F64,
   normal: fn() -> F64,
-) -> F64 {
+) -> Sample<n> {
   // A sample takes just the steps that its level is charged for.
   claim grid.is_charged(paths.step.calls.size)
 
   match grid {
-    :single(steps) => score(paths.single(start, duration, steps, drift, noise, normal), outcome)
+    :single(steps) => {
+      end = paths.single(start, duration, steps, drift, noise, normal)
+      Sample { value: score(end, outcome), end }
+    }
     :pair(coarse_steps) => {
       ends = paths.pair(start, duration, coarse_steps, drift, noise, normal)
-      score(ends.fine, outcome) - score(ends.coarse, outcome)
+      Sample { value: score(ends.fine, outcome) - score(ends.coarse, outcome), end: ends.fine }
     }
   }
 }
@@ -34,9 +37,9 @@ fn score<n>(end: [F64; n], outcome: fn([F64; n]) -> F64) -> F64 {
   if end.all(x => x.is_finite()) { outcome(end) } else { F64.nan() }
 }
 
-// Says that `value` is the sample that these normal numbers give.
+// Says that `sample` is the one that these normal numbers give.
 pub spec fn is_sample<n, m>(
-  value: F64,
+  sample: Sample<n>,
   grid: Grid,
   normals: [F64],
   start: [F64; n],
@@ -48,13 +51,15 @@ pub spec fn is_sample<n, m>(
   match grid {
     :single(steps) => {
       if normals.size != m * steps { return false }
-      identical(value, score_of(path_end(start, duration, steps, normals, drift, noise), outcome))
+      end = path_end(start, duration, steps, normals, drift, noise)
+      identical(sample.value, score_of(end, outcome)) and identical(sample.end, end)
     }
     :pair(steps) => {
       if normals.size != m * 2 * steps or 2 * steps > Int.max_value() { return false }
       fine = path_end(start, duration, 2 * steps, normals, drift, noise)
       coarse = coarse_path_end(start, duration, steps, normals, drift, noise)
-      identical(value, score_of(fine, outcome) - score_of(coarse, outcome))
+      identical(sample.value, score_of(fine, outcome) - score_of(coarse, outcome))
+        and identical(sample.end, fine)
     }
   }
 }

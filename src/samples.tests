@@ -14,5 +14,5 @@ test "a pair is NaN if just one of its paths blows up" {
     normal: () => 0.0,
   )
 
-  expect correction.is_nan()
+  expect correction.value.is_nan()
 }

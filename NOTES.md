@@ -1,7 +1,7 @@
 # Notes
 
 ## Open questions
-- It doesn't say whether a run should succeed when all its samples agree. It does, with errors of 0, since an equation with no noise looks just the same as a rare outcome that the pilot missed. Rule 6 leaves that case to the caller.
+None.
 
 ## Rules that must always hold
 1. A coarse path feels the same noise as its fine partner, summed in pairs.
@@ -15,7 +15,7 @@
    - the pilot has about 100 of the outcomes that matter, however rare or large those are, and
    - the bias shrinks at least as fast as `weak_order` says, from the last two corrections on.
 7. The levels cancel: each coarse path takes its steps at exactly the times of the fine path of the level before it.
-8. A run never succeeds with an estimate that isn't finite.
+8. A run never succeeds with an estimate that isn't finite, or with no variance at all when its paths varied.
 9. Every level gets its whole pilot.
 10. What a path loses to rounding doesn't pile up with its number of steps. Changes too small to move a variable one at a time still add up, in every variable of single, fine and coarse paths.
 
@@ -27,6 +27,7 @@
 - The bias figure is a size, with no sign, and the estimate isn't corrected by it. It comes from the larger of the last two corrections, scaled to the finest level, with one standard error added to the last. It also has what rounding can lose in adding up the corrections, so a run with huge ones spends its budget and fails. It can miss a jump at a set time, a fast wave or corrections that change sign, and README.md has to give those limits and their remedies.
 - A level may be added before the sampling is done, if the bias is clearly the larger error. It's never added unless its whole pilot fits in the budget, so a run can give up with that much left.
 - A path that blows up is still taken to its end, so `drift` and `noise` may be given a state that's infinite or NaN. `outcome` never is.
+- Paths have varied if any variable ends differently within a level, even one that the outcome ignores. 0 and -0 are the same, and a rounding remainder isn't part of the state.
 - A level that has shown no variance still gets more samples as the run grows.
 - A tolerance is finite and at least 1e-150, below which variances would underflow. A duration is finite and not negative, a pilot is at least 2 samples, and a weak order is over 0 and at most 1. Any other value is the caller's bug, and panics. `Tolerance.of(x)` and the like test one first.
 - Memory doesn't grow with the number of samples or the steps in a path.

@@ -63,6 +63,7 @@ Those are the report's fields `estimate`, `sampling_error`, `bias`, `steps` and 
 |-|-|
 | `BudgetTooSmall` | The budget is under `10 * coarsest_steps * pilot_samples`, the cost of the first three levels' pilots. |
 | `OutOfBudget { report }` | The tolerance wasn't met, and what's left of the budget won't pay for the next samples. If those are a finer level's pilot, over half of it may be left. The report has the estimate so far, and its errors. |
+| `NoVariance { report }` | The run would have succeeded with every variance 0, though at some level two samples' paths ended in different states. For a pair, the fine path counts. The outcome may be too rare for the pilot, so raise `pilot_samples`. If you know that it's constant, or that the noise can't reach it, use the report, which is the one that the run would have returned. |
 | `NotFinite { level }` | A path or an outcome was infinite or NaN, or a variance overflowed. Or the sum of the levels' means did, even in a run that's also out of budget, and `level` is the first whose mean takes it out of range. |
 
 The errors are estimates and not bounds, so a good run misses by more than the tolerance up to a third of the time. They're only honest if the goal suits the problem. If it doesn't, a run can succeed and be far off:
@@ -72,11 +73,13 @@ The errors are estimates and not bounds, so a good run misses by more than the t
 | Steps that are unstable | Huge variances or means, which use up the budget, or the run fails with `NotFinite` | Raise `coarsest_steps` until a step is short beside the equation's fastest change. |
 | A change that the first three levels all step over, such as a fast wave | **Nothing** | The same, such as 8 steps to a wave. |
 | Drift or noise that jumps at a set time | **Nothing** | Choose `coarsest_steps` so that a step starts at that time. |
-| A rare outcome | A variance of 0 at level 0 if the pilot missed it, and otherwise nothing | Raise `pilot_samples` until the pilot would see it about 100 times. |
+| A rare outcome | The run fails with `NoVariance` if the pilot missed it and nothing else varied, and otherwise **nothing** | Raise `pilot_samples` until the pilot would see it about 100 times. |
 | A few outcomes that dwarf the rest | Nothing, in one run | The same, for those outcomes. |
 | Bias that shrinks slowly, as where drift or noise isn't smooth | Means that fall by less than half at each level | Lower `weak_order`, say to 0.5. |
 | Bias that grows before it shrinks | Means that change sign at the finest levels | The same. |
 | A variable so large that its last digit is near the tolerance | **Nothing** | Measure it from its start, and add the start back in your functions. |
+
+`NoVariance` only catches a run whose samples never varied. One that sees a rare outcome only a few times can still succeed and be off, and so can one that misses it while another part of the outcome varies.
 
 A pilot of only a few samples can misjudge any problem, so keep it to 100 or more.
 

@@ -23,6 +23,7 @@ pub type Level = report.Level
 
 pub type BudgetTooSmall = run.BudgetTooSmall
 pub type OutOfBudget = run.OutOfBudget
+pub type NoVariance = run.NoVariance
 pub type NotFinite = ladder.NotFinite
 
 // A length of time, in the equation's own units.
@@ -38,7 +39,7 @@ pub fn estimate(
   outcome: fn(F64) -> F64,
   goal: Goal,
   normal: fn() -> F64,
-) -> Report fails BudgetTooSmall | OutOfBudget | NotFinite {
+) -> Report fails BudgetTooSmall | OutOfBudget | NoVariance | NotFinite {
   claim if succeeds { is_within(result, goal.tolerance) and is_sound(result, goal) }
 
   claim if fails OutOfBudget(failure) {
@@ -97,7 +98,7 @@ pub fn estimate_system<n, m>(
   outcome: fn([F64; n]) -> F64,
   goal: Goal,
   normal: fn() -> F64,
-) -> Report fails BudgetTooSmall | OutOfBudget | NotFinite {
+) -> Report fails BudgetTooSmall | OutOfBudget | NoVariance | NotFinite {
   claim if succeeds { is_within(result, goal.tolerance) and is_sound(result, goal) }
 
   claim if fails OutOfBudget(failure) {

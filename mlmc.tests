@@ -263,7 +263,59 @@ test "a rare outcome that was missed isn't reported as impossible" {
     outcome: price => if price > 200.0 { 1.0 } else { 0.0 },
     goal: Goal { tolerance: 0.0001, budget: 100_000_000 },
     normal: () => rng.normal(),
-  ) fails _
+  ) fails NoVariance(failure)
+    and failure.report.estimate == 0.0
+    and failure.report.steps == 40_000
+}
+
+test "an outcome that ignores noisy paths is refused, with the report and a remedy" {
+  var rng = random.new(1), steps = 0
+  expect estimate(
+    start: 0.0,
+    duration: 1.0,
+    drift: (_, _) => {
+      steps += 1
+      0.0
+    },
+    noise: (_, _) => 1.0,
+    outcome: _ => 7.0,
+    goal: Goal { tolerance: 0.01, budget: 100_000_000 },
+    normal: () => rng.normal(),
+  ) fails NoVariance(failure)
+    and failure.report.estimate == 7.0
+    and failure.report.total_error() == 0.0
+    and failure.report.levels.map(level => level.samples) == [1000, 1000, 1000]
+    and failure.report.steps == 40_000
+    and "{failure}".contains("the paths varied but the samples didn't")
+    and "{failure}".contains("raise pilot_samples if the outcome may be rare")
+
+  expect steps == 40_000
+}
+
+test "paths that all end alike need no variance" {
+  (strength, spread) = each((0.0, 1.0), (1.0, 0.0))
+  var rng = random.new(1)
+  goal = Goal { tolerance: 0.01, budget: 100_000_000 }
+  found =
+    estimate(0.0, 1.0, (_, _) => 2.0, (_, _) => strength, x => x, goal, () => spread * rng.normal())
+  expect found.estimate == 2.0 and found.total_error() == 0.0 and found.steps == 40_000
+}
+
+// In level 0's one step, the noise has no time to reach the area.
+test "a variance of 0 at just some levels is no reason to fail" {
+  var rng = random.new(1)
+  found = estimate_system(
+    start: [0.0, 0.0],
+    duration: 1.0,
+    drift: (_, [walk, _]) => [0.0, walk],
+    noise: (_, _) => [[1.0], [0.0]],
+    outcome: [_, area] => area * area,
+    goal: Goal { tolerance: 0.01, budget: 100_000_000, coarsest_steps: 1 },
+    normal: () => rng.normal(),
+  )
+
+  expect found.levels[0].variance == 0.0 and found.levels[1..].all(level => level.variance > 0.0)
+  expect found.estimate.is_near(1.0 / 3.0, 0.03)
 }
 
 // Three samples each of 1, 2 and 4 steps draw 21 numbers. A kick adds 1 to one of them, or takes 1.
@@ -307,7 +359,7 @@ test "samples that all agree are refused just when a level's paths ended apart" 
     outcome: _ => 7.0,
     goal: Goal { tolerance: 0.01, budget: 30, coarsest_steps: 1, pilot_samples: 3 },
     normal: () => F64(draws.remove(0)),
-  ) catch _ {
+  ) catch NoVariance(_) {
     is_refused = true
   }
 
@@ -330,10 +382,10 @@ test "steps that are unstable show as huge variances" {
   ) fails OutOfBudget(failure) and failure.report.levels[0].variance > 1e9
 }
 
-test "a pilot that misses a rare outcome shows as a variance of 0" {
+test "a pilot that misses a rare outcome shows as a variance of 0, and fails the run" {
   var rng = random.new(1)
   goal = Goal { tolerance: 1e-8, budget: 100_000 }
-  chance = estimate(
+  expect estimate(
     0.0,
     1.0,
     (_, _) => 0.0,
@@ -341,8 +393,7 @@ test "a pilot that misses a rare outcome shows as a variance of 0" {
     x => if x > 5.0 { 1.0 } else { 0.0 },
     goal,
     () => rng.normal(),
-  )
-  expect chance.levels[0].variance == 0.0
+  ) fails NoVariance(failure) and failure.report.levels[0].variance == 0.0
 }
 
 test "a weak order that's too high shows as means that fall by less than half" {

@@ -82,6 +82,9 @@ pub fn Ladder.new(coarsest_steps: Steps, budget: Int) -> Ladder<n> {
 
 pub fn Ladder.steps_left(self) -> Int { @budget - @steps }
 
+// Returns true if, at some level, two samples' paths ended in different states.
+pub fn Ladder.have_paths_varied(self) -> Bool { @rungs.any(rung => rung.ends is :varied) }
+
 pub spec fn Ladder.samples(self) -> Int { @rungs.sum(rung => rung.moments.count) }
 
 pub fn Ladder.add_level(edit self) {

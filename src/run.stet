@@ -28,6 +28,16 @@ pub OutOfBudget is Shown {
   }
 }
 
+// The errors are 0 only because every level's samples agreed, though the paths didn't. The samples
+// can't tell a rare outcome from an impossible one. The report is what the run would have returned.
+pub data NoVariance { report: Report }
+
+pub NoVariance is Shown {
+  fn text(self) -> Text {
+    "the paths varied but the samples didn't, so raise pilot_samples if the outcome may be rare"
+  }
+}
+
 // Each call of `simulate` returns a new sample of the level that has that grid.
 pub fn to_goal<n>(goal: Goal, simulate: fn(Grid) -> Sample<n>) -> Report {
   claim terminates
@@ -66,7 +76,11 @@ pub fn to_goal<n>(goal: Goal, simulate: fn(Grid) -> Sample<n>) -> Report {
         ladder.add_level()
         ladder.sample(ladder.rungs.size - 1, count, simulate)
       }
-      :finish => return report
+      :finish => {
+        is_flat = report.levels.all(level => level.variance == 0.0)
+        if is_flat and ladder.have_paths_varied() { fail NoVariance { report } }
+        return report
+      }
       :give_up => fail OutOfBudget { report }
     }
 

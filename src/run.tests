@@ -53,6 +53,37 @@ test "every level gets the whole of a large pilot, even one that's added later" 
   expect report.levels.map(level => level.samples) == [3000, 3000, 3000, 3000]
 }
 
+// No sample varies here, and only the paths of the fourth level do.
+test "paths that vary at an added level count, but only in a run that would have succeeded" {
+  (budget, tolerance) = each((1_000_000, 0.05), (88_000, 0.01))
+  var rng = random.new(1)
+  _ = to_goal(Goal { tolerance, budget }, grid => Sample {
+    value: sample_of(grid, 1.0, 0.0, edit rng),
+    end: [if grid.fine_steps() == 32 { rng.normal() } else { 0.0 }],
+  }) catch failure {
+    expect match failure {
+      NoVariance { report } => tolerance == 0.05 and report.levels.size == 4
+      OutOfBudget { report } => tolerance == 0.01 and report.levels.size == 4
+      else => false
+    }
+
+    return
+  }
+
+  panic("the run succeeded")
+}
+
+// Divided by its samples, this variance underflows, and so the sampling error is 0.
+test "the least variance is enough for a run to succeed" {
+  var end = 0.0
+  report = to_goal(Goal { tolerance: 1.0, budget: 40_000 }, _ => {
+    end += 1.0
+    Sample { value: if end == 1.0 { 1e-160 } else { 0.0 }, end: [end] }
+  })
+
+  expect report.levels[0].variance > 0.0 and report.sampling_error == 0.0
+}
+
 test "the budget has to cover the pilot" {
   expect run_with(Goal { tolerance: 1.0, budget: 40_000 }, _ => 0.0).steps == 40_000
 

@@ -89,12 +89,13 @@ Floats have about 16 digits, and neither error figure counts that, so the tolera
 
 Of a run:
 
-- The steps counted in its report never exceed the budget, whether or not the tolerance was met, and they're the total of its table.
+- The steps counted in its report never exceed the budget, whether it succeeds or fails with a report, and they're the total of its table.
 - The table counts every sample that was drawn. Each is asked for with its level's steps, and once drawn goes unchanged into that level's averaging and no other. The estimate is the sum of the levels' means.
 - Every level has at least `pilot_samples` samples, even one that's added late.
 - Each level's coarse path has as many steps as the fine path of the level before it.
 - After the first three, a level is added only when the estimated bias exceeds its share.
 - A run that succeeds has both estimated errors within their shares, and one that's out of budget doesn't. A budget is refused exactly when it can't pay for the pilots.
+- If it succeeds with every variance 0, then within each level all its samples' paths ended in the same state. One that fails with `NoVariance` has every variance 0, and both errors within their shares.
 - The estimate in its report is finite, because that's checked in every round.
 - It comes to an end, if your functions do.
 
@@ -102,6 +103,7 @@ Of each sample:
 
 - It takes just the steps that its level is charged for it.
 - It's your `outcome` at the end of a path, however large, or the fine path's outcome minus the coarse one's. If even one variable ends up infinite or NaN, that path's outcome is NaN, and a level fails on any sample that isn't finite.
+- The state that it gives the run to compare is the end of its single or fine path.
 - Its paths follow Euler's method, bit for bit as [src/euler.stet](src/euler.stet) states it. Each step has the right time, and the state and the rounding remainder that the last one left.
 - A single or fine path gets new numbers from `normal` at each step. A coarse path draws none, and feels its partner's noise summed in pairs.
 
@@ -120,7 +122,8 @@ The compiler also checks, for a system of two variables, that sampling a level a
 - The join between the proofs of a run and those of a sample: that a run calls the sampling function once for each sample that it counts, and changes neither the steps that it asks for nor the answer. Tests compare a report's steps with the calls that `drift` gets, and repeat a run in huge and tiny units.
 - That `estimate` passes on `start` as it is, and that both functions pass on `normal` as it is.
 - That carrying the remainder keeps rounding from piling up. Single, fine and coarse paths of up to 40,000 steps are compared with exact sums.
-- Which level is named when the sum of the means overflows.
+- That a run only fails with `NoVariance` if its paths did vary, and that about seven in ten fail so when the default pilot looks for a chance of 0.00046 (test/missed_outcome.stet).
+- That the failure is `NotFinite` when the sum of the means overflows, and which level it names.
 - That a run gives up only when what's left of its budget wouldn't pay for a finer level's pilot.
 - That a whole run's memory doesn't grow, with over ten million samples or steps in a path (test/memory.stet).
 - That the error figures are honest, when the goal suits the problem. Eleven problems with known answers are each solved 200 times, and the errors made have to be within 15% of those reported. They're in test/accuracy.stet, test/remedies.stet, test/rare_outcome.stet and slow/rare_event.stet, and try five of the remedies above. Those for a jump, a change of sign and a large variable are each tested on one equation with no noise.

@@ -9,7 +9,7 @@ import ./src/ladder
 import ./src/paths { draws }
 import ./src/plan
 import ./src/report
-import ./src/run { is_sound, is_within }
+import ./src/run { has_no_variance, is_sound, is_within, paths_ended_alike }
 import ./src/samples { is_sample }
 
 pub type Goal = plan.Goal
@@ -46,6 +46,11 @@ pub fn estimate(
     not is_within(failure.report, goal.tolerance) and is_sound(failure.report, goal)
   }
 
+  claim if succeeds and has_no_variance(result) { paths_ended_alike<1>() }
+  claim if fails NoVariance { report } {
+    has_no_variance(report) and is_within(report, goal.tolerance) and is_sound(report, goal)
+  }
+
   claim (fails BudgetTooSmall) == (goal.budget < 10 * goal.coarsest_steps * goal.pilot_samples)
   claim terminates
 
@@ -62,6 +67,12 @@ pub fn estimate(
   claim if fails OutOfBudget(failure) {
     every estimate_system failed problem {
       problem is OutOfBudget(found) and identical(failure, found)
+    }
+  }
+
+  claim if fails NoVariance(failure) {
+    every estimate_system failed problem {
+      problem is NoVariance(found) and identical(failure, found)
     }
   }
 
@@ -105,6 +116,11 @@ pub fn estimate_system<n, m>(
     not is_within(failure.report, goal.tolerance) and is_sound(failure.report, goal)
   }
 
+  claim if succeeds and has_no_variance(result) { paths_ended_alike<n>() }
+  claim if fails NoVariance { report } {
+    has_no_variance(report) and is_within(report, goal.tolerance) and is_sound(report, goal)
+  }
+
   claim (fails BudgetTooSmall) == (goal.budget < 10 * goal.coarsest_steps * goal.pilot_samples)
   claim terminates
 
@@ -114,6 +130,10 @@ pub fn estimate_system<n, m>(
   claim if succeeds { last run.to_goal returned found and identical(result, found) }
   claim if fails OutOfBudget(failure) {
     every run.to_goal failed problem { problem is OutOfBudget(found) and identical(failure, found) }
+  }
+
+  claim if fails NoVariance(failure) {
+    every run.to_goal failed problem { problem is NoVariance(found) and identical(failure, found) }
   }
 
   run.to_goal(goal, grid => {

@@ -64,6 +64,11 @@ pub type Ladder<n> {
     @rungs[i].grid is :pair(coarse_steps) and coarse_steps == @rungs[i - 1].grid.fine_steps()
   }
 
+  // So no two levels have the same grid.
+  claim every i in 0..@rungs.size {
+    every j in 0..i { @rungs[j].cost < @rungs[i].cost }
+  }
+
 // A sample was infinite or NaN, or so large that its level's variance was, or the sum of the means
 // up to that level.
 pub data NotFinite { level: Int }
@@ -84,6 +89,20 @@ pub fn Ladder.steps_left(self) -> Int { @budget - @steps }
 
 // Returns true if, at some level, two samples' paths ended in different states.
 pub fn Ladder.have_paths_varied(self) -> Bool { @rungs.any(rung => rung.ends is :varied) }
+
+// Each sample that a call has drawn so far is in its level's record of where the paths ended.
+pub spec fn Ladder.has_noted_the_ends(self) -> Bool {
+  every draw_sample<n>(grid, _) returned sample {
+    any rung in @rungs { rung.grid == grid and rung.ends.allows(sample.end) }
+  }
+}
+
+// No level has forgotten where its earlier paths ended.
+pub spec fn Ladder.remembers(self, earlier: Ladder<n>) -> Bool {
+  @rungs.size == earlier.rungs.size and every i, rung in earlier.rungs {
+    @rungs[i].grid == rung.grid and @rungs[i].ends.follows(rung.ends)
+  }
+}
 
 pub spec fn Ladder.samples(self) -> Int { @rungs.sum(rung => rung.moments.count) }
 
@@ -122,6 +141,8 @@ pub fn Ladder.sample(edit self, level: Int, wanted: Int, simulate: fn(Grid) -> S
     ends: @rungs[level].ends,
   }))
 
+  claim if succeeds { @has_noted_the_ends() and @remembers(old self) }
+
   // It fails for any sample that isn't finite, and only if the average can't be kept.
   claim if succeeds {
     every draw_sample<n> returned sample { sample.value.is_finite() }
@@ -154,6 +175,12 @@ fn with_samples<n>(rung: Rung<n>, count: Int, simulate: fn(Grid) -> Sample<n>) -
     not rung.moments.plus_all(drawn<n>()).is_finite()
   }
 
+  claim if result is some(grown) {
+    grown.ends.follows(rung.ends) and every draw_sample<n>(grid, _) returned sample {
+      grid == rung.grid and grown.ends.allows(sample.end)
+    }
+  }
+
   claim before Moments.add(_, value) {
     last draw_sample<n> returned sample and identical(sample.value, value)
   }
@@ -161,6 +188,10 @@ fn with_samples<n>(rung: Rung<n>, count: Int, simulate: fn(Grid) -> Sample<n>) -
   var moments = rung.moments, ends = rung.ends
   for _ in 0..count {
     invariant identical(moments, rung.moments.plus_all(drawn<n>()))
+    invariant ends.follows(rung.ends)
+    invariant every draw_sample<n>(grid, _) returned sample {
+      grid == rung.grid and ends.allows(sample.end)
+    }
 
     spec earlier = drawn<n>()
     sample = draw_sample(rung.grid, simulate)

@@ -47,6 +47,12 @@ pub fn to_goal<n>(goal: Goal, simulate: fn(Grid) -> Sample<n>) -> Report {
     not is_within(report, goal.tolerance) and is_sound(report, goal)
   }
 
+  // A run whose samples all agreed only succeeds if its paths did too.
+  claim if succeeds and has_no_variance(result) { paths_ended_alike<n>() }
+  claim if fails NoVariance { report } {
+    has_no_variance(report) and is_within(report, goal.tolerance) and is_sound(report, goal)
+  }
+
   claim (fails BudgetTooSmall) == (goal.budget < 10 * goal.coarsest_steps * goal.pilot_samples)
   claim before Ladder<n>.add_level(ladder) {
     ladder.rungs.size < 3 or summarize(ladder, goal.weak_order).bias > goal.tolerance / 2.0.sqrt()
@@ -62,23 +68,33 @@ pub fn to_goal<n>(goal: Goal, simulate: fn(Grid) -> Sample<n>) -> Report {
     last summarize<n> returned found and identical(report, found)
   }
 
+  claim if fails NoVariance { report } {
+    last summarize<n> returned found and identical(report, found)
+  }
+
   var ladder = pilot(goal, simulate)
   loop {
     invariant draw_sample.calls.size == ladder.samples()
     invariant every rung in ladder.rungs { rung.moments.count >= goal.pilot_samples }
+    invariant ladder.has_noted_the_ends()
     decreases ladder.steps_left()
 
     report = summarize(ladder, goal.weak_order)
     if overflowing_level(report.levels) is some(level) { fail NotFinite { level } }
+    prove is_sound(report, goal)
     match next_move(report, goal) {
       :sample(counts) => sample_levels(edit ladder, counts, simulate)
       :add_level(count) => {
         ladder.add_level()
+        prove ladder.has_noted_the_ends()
+        prove count <= ladder.steps_left() / ladder.rungs[ladder.rungs.size - 1].cost
         ladder.sample(ladder.rungs.size - 1, count, simulate)
+        prove ladder.rungs[ladder.rungs.size - 1].moments.count == count
       }
       :finish => {
         is_flat = report.levels.all(level => level.variance == 0.0)
         if is_flat and ladder.have_paths_varied() { fail NoVariance { report } }
+        prove if is_flat { paths_ended_alike<n>() }
         return report
       }
       :give_up => fail OutOfBudget { report }
@@ -92,7 +108,9 @@ pub fn to_goal<n>(goal: Goal, simulate: fn(Grid) -> Sample<n>) -> Report {
 fn pilot<n>(goal: Goal, simulate: fn(Grid) -> Sample<n>) -> Ladder<n> {
   claim (fails BudgetTooSmall) == (goal.budget < 10 * goal.coarsest_steps * goal.pilot_samples)
   claim if succeeds {
-    result.budget == goal.budget and draw_sample.calls.size == result.samples()
+    result.budget == goal.budget
+      and draw_sample.calls.size == result.samples()
+      and result.has_noted_the_ends()
   }
 
   claim if succeeds {
@@ -128,6 +146,7 @@ fn sample_levels<n>(edit ladder: Ladder<n>, counts: [Count], simulate: fn(Grid) 
   claim ladder.budget == was.budget
   claim if succeeds { ladder.samples() == was.samples() + draw_sample.calls.size }
   claim if succeeds { ladder.steps > was.steps or buys_nothing(was, counts) }
+  claim if succeeds { ladder.has_noted_the_ends() and ladder.remembers(was) }
 
   // A level only gets fewer samples than were asked for if the budget won't pay for another.
   claim ladder.rungs.size == was.rungs.size
@@ -140,7 +159,11 @@ fn sample_levels<n>(edit ladder: Ladder<n>, counts: [Count], simulate: fn(Grid) 
     }
   }
 
-  for level, count in counts { ladder.sample(level, count, simulate) }
+  for level, count in counts {
+    invariant ladder.has_noted_the_ends() and ladder.remembers(was)
+
+    ladder.sample(level, count, simulate)
+  }
 }
 
 // None of these counts asks for a sample that the budget has room for.
@@ -154,6 +177,19 @@ spec fn buys_nothing<n>(ladder: Ladder<n>, counts: [Count]) -> Bool {
 
 pub spec fn is_within(report: Report, tolerance: F64) -> Bool {
   report.sampling_error <= tolerance / 2.0.sqrt() and report.bias <= tolerance / 2.0.sqrt()
+}
+
+pub spec fn has_no_variance(report: Report) -> Bool {
+  every level in report.levels { level.variance == 0.0 }
+}
+
+// Any two samples that were drawn for the same level ended in the same state.
+pub spec fn paths_ended_alike<n>() -> Bool {
+  every draw_sample<n>(grid, _) returned sample {
+    every draw_sample<n>(other_grid, _) returned other {
+      grid != other_grid or sample.end == other.end
+    }
+  }
 }
 
 // What holds of every report, however its run ended.

@@ -170,6 +170,7 @@ fn step<n, m>(
   for i in 0..n {
     spec whole = moved(at, rates, dt, strengths, dw)
 
+    // Each variable moves once, and from where the step began.
     invariant every j in 0..n {
       identical(next.state[j], if j < i { whole.state[j] } else { at.state[j] })
         and identical(next.remainder[j], if j < i { whole.remainder[j] } else { at.remainder[j] })

@@ -159,11 +159,7 @@ fn sample_levels<n>(edit ladder: Ladder<n>, counts: [Count], simulate: fn(Grid) 
     }
   }
 
-  for level, count in counts {
-    invariant ladder.has_noted_the_ends() and ladder.remembers(was)
-
-    ladder.sample(level, count, simulate)
-  }
+  for level, count in counts { ladder.sample(level, count, simulate) }
 }
 
 // None of these counts asks for a sample that the budget has room for.

@@ -1,7 +1,7 @@
 # Notes
 
 ## Open questions
-None.
+- Rule 6 needs the tolerance to be well above the last digit of the variables. How large is a variable that its drift swings to and fro many times? It's taken to be as large as the whole distance that it travels, since each step's drift is itself rounded to 16 digits, and more steps don't make that worse. So one that swings between 0 and 1e12 a thousand times can still lose a gain of 0.05. Keeping each variable as two full floats would save that gain where the swings are exact, but not in general, and about doubles the cost of carrying the rounding.
 
 ## Rules that must always hold
 1. A coarse path feels the same noise as its fine partner, summed in pairs.

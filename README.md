@@ -83,7 +83,7 @@ The errors are estimates and not bounds, so a good run misses by more than the t
 
 A pilot of only a few samples can misjudge any problem, so keep it to 100 or more.
 
-Floats have about 16 digits, and neither error figure counts that, so the tolerance has to be well above the last digit of the variables and of the estimate. Rounding doesn't pile up with a path's steps, since each step carries what it lost into the next. But a drift has only 16 digits too, so take a variable that it swings to and fro to be as large as the whole distance that it travels.
+Floats have about 16 digits, and neither error figure counts that, so the tolerance has to be well above the last digit of the variables and of the estimate. Rounding doesn't pile up with a path's steps, since each step carries what it lost into the next, which makes a cheap step about a quarter slower. But a drift has only 16 digits too, so take a variable that it swings to and fro to be as large as the whole distance that it travels.
 
 ## What's proved
 

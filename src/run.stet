@@ -28,8 +28,8 @@ pub OutOfBudget is Shown {
   }
 }
 
-// The errors are 0 only because every level's samples agreed, though the paths didn't. The samples
-// can't tell a rare outcome from an impossible one. The report is what the run would have returned.
+// Within each level the samples all agreed, though the paths didn't, and the samples can't tell a
+// rare outcome from an impossible one. The report is the one that the run would have returned.
 pub data NoVariance { report: Report }
 
 pub NoVariance is Shown {

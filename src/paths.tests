@@ -1,4 +1,3 @@
-import arrays
 import random
 
 // Hands out the numbers in order.
@@ -65,9 +64,10 @@ fn expect_exact_ends(variables: [Variable; 2], coarse_steps: Int, seed: Int) {
   steps = 2 * coarse_steps
   var rng = random.new(seed)
   draws = List.filled_by(steps, _ => (1e6 * rng.normal()).to_int() else panic("not a number"))
-  start = arrays.map(variables, variable => F64(variable.start.value()))
-  rates = arrays.map(variables, variable => F64(variable.rate.value()))
-  strengths = arrays.map(variables, variable => [F64(variable.strength.value())])
+  [a, b] = variables
+  start = [F64(a.start.value()), F64(b.start.value())]
+  rates = [F64(a.rate.value()), F64(b.rate.value())]
+  strengths = [[F64(a.strength.value())], [F64(b.strength.value())]]
 
   var left = (draws + draws).reversed()
   alone = single(

@@ -18,15 +18,13 @@ pub BadDate is Shown {
 pub data Period {
   start: F64,
   length: F64,
-  steps: Int,   // At level 0. There are none before a date at 0, or after a later one at the end.
+  steps: Int,  // They're equal. There are none before a date at 0, or after a later one at the end.
   latest: F64,  // The latest time that one of its steps may be given.
 } where steps >= 0
 
-// Date i ends period i, and starts period i + 1.
-pub type Calendar {
-  pub readonly periods: List<Period>,
-  pub readonly steps: Steps,  // In a path of level 0.
-} where periods.size >= 1
+// The periods of a path of level 0. Date i ends period i, and starts period i + 1.
+pub type Calendar { pub readonly periods: List<Period>, pub readonly steps: Steps }
+  where periods.size >= 1
   claim @steps == @periods.sum(period => period.steps)
 
 pub fn Calendar.new(duration: F64, dates: [F64], coarsest_steps: Steps) -> Calendar {
@@ -60,6 +58,11 @@ fn steps_between(start: F64, end: F64, duration: F64, coarsest_steps: Steps) -> 
   // This goes by the share of the duration, since the longest step could underflow to 0.
   needed = (end - start) / duration * F64(coarsest_steps) / leeway
   max(needed.ceil().to_int() else panic("a period is longer than the duration"), 1)
+}
+
+// All of a path that has no dates. Adding -0 changes no number, so its times need no addition.
+pub fn Period.whole(duration: F64, steps: Steps) -> Period {
+  Period { start: -0.0, length: duration, steps, latest: F64.infinity() }
 }
 
 // When a period's step starts. The levels only cancel if paths with the same steps round their

@@ -1,41 +1,59 @@
 // What the claims mean by a path: Euler's method, as a function of the normal numbers that were
 // drawn. It's never run, and shares no code with the paths that it judges.
 
+import ./calendar { Period }
 import ./paths { Position }
 
-// Where a path of so many steps ends.
+// Where a path is at the end of a period.
 pub spec fn path_end<n, m>(
-  start: [F64; n],
-  duration: F64,
-  steps: Int,
+  from: Position<n>,
+  period: Period,
   draws: [F64],
   drift: fn(F64, [F64; n]) -> [F64; n],
   noise: fn(F64, [F64; n]) -> [[F64; m]; n],
-) -> [F64; n] {
-  require 1 <= steps <= Int.max_value(), draws.size == m * steps
+) -> Position<n> {
+  require draws.size == m * period.steps
 
-  dt = duration / F64(steps)
-  walk(start, dt, increments<m>(draws, steps, dt), drift, noise).state
+  dt = period.length / F64(period.steps)
+  walk(from, period, dt, increments<m>(draws, period.steps, dt), drift, noise)
 }
 
-// Where a path ends if its noise is that of a partner with twice as many steps, summed in pairs.
+// The same, if its noise is that of a partner with twice as many steps, summed in pairs.
 pub spec fn coarse_path_end<n, m>(
-  start: [F64; n],
-  duration: F64,
-  steps: Int,
+  from: Position<n>,
+  period: Period,
   draws: [F64],
   drift: fn(F64, [F64; n]) -> [F64; n],
   noise: fn(F64, [F64; n]) -> [[F64; m]; n],
-) -> [F64; n] {
-  require 1 <= 2 * steps <= Int.max_value(), draws.size == m * 2 * steps
+) -> Position<n> {
+  require 2 * period.steps <= Int.max_value(), draws.size == m * 2 * period.steps
 
-  partner = increments<m>(draws, 2 * steps, duration / F64(2 * steps))
-  walk(start, duration / F64(steps), summed_in_pairs(partner), drift, noise).state
+  partner = increments<m>(draws, 2 * period.steps, period.length / F64(2 * period.steps))
+  walk(from, period, period.length / F64(period.steps), summed_in_pairs(partner), drift, noise)
 }
 
-// Takes a step of length dt for each move of the noise in `dws`, starting at time 0.
+pub spec fn origin<n>(start: [F64; n]) -> Position<n> {
+  Position { state: start, remainder: [0.0; n] }
+}
+
+// The time from 0 to the duration, in so many equal steps.
+pub spec fn undated(duration: F64, steps: Int) -> Period {
+  require 1 <= steps <= Int.max_value()
+
+  Period { start: -0.0, length: duration, steps, latest: F64.infinity() }
+}
+
+// The same time, in `splits` times as many steps.
+pub spec fn finer(period: Period, splits: Int) -> Period {
+  require 0 <= period.steps * splits <= Int.max_value()
+
+  Period { ..period, steps: period.steps * splits }
+}
+
+// Takes a step of length dt for each move of the noise in `dws`, from the start of a period.
 pub spec fn walk<n, m>(
-  start: [F64; n],
+  from: Position<n>,
+  period: Period,
   dt: F64,
   dws: [[F64; m]],
   drift: fn(F64, [F64; n]) -> [F64; n],
@@ -43,9 +61,10 @@ pub spec fn walk<n, m>(
 ) -> Position<n> {
   require dws.size <= Int.max_value()
 
-  dw = dws.last() else return Position { state: start, remainder: [0.0; n] }
-  at = walk(start, dt, dws[..dws.size - 1], drift, noise)
-  time = F64(dws.size - 1) * dt
+  dw = dws.last() else return from
+  at = walk(from, period, dt, dws[..dws.size - 1], drift, noise)
+  rounded = period.start + F64(dws.size - 1) * dt
+  time = if rounded > period.latest { period.latest } else { rounded }
   moved(at, drift(time, at.state), dt, noise(time, at.state), dw)
 }
 

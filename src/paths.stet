@@ -1,7 +1,10 @@
 // Simulates paths of dX = drift(t, X) dt + noise(t, X) dW by the Euler-Maruyama method. X has n
 // components, and W has m independent sources of noise.
 
-import ./euler { by_noise, coarse_path_end, increments, moved, path_end, summed_in_pairs, walk }
+import ./calendar { Period }
+import ./euler {
+  by_noise, coarse_path_end, finer, increments, moved, path_end, summed_in_pairs, walk,
+}
 
 // Row i says how strongly each source of noise moves component i.
 pub type Matrix<n, m> = [[F64; m]; n]
@@ -10,81 +13,77 @@ pub type Matrix<n, m> = [[F64; m]; n]
 // goes into the next step, so changes that are too small to move a variable still add up.
 pub data Position<n> { state: [F64; n], remainder: [F64; n] }
 
-fn starting_at<n>(start: [F64; n]) -> Position<n> { Position { state: start, remainder: [0.0; n] } }
+pub fn starting_at<n>(start: [F64; n]) -> Position<n> {
+  Position { state: start, remainder: [0.0; n] }
+}
 
-// Returns where one path ends.
+// Takes one path through a period.
 pub fn single<n, m>(
-  start: [F64; n],
-  duration: F64,
-  steps: Int,
+  from: Position<n>,
+  period: Period,
   drift: fn(F64, [F64; n]) -> [F64; n],
   noise: fn(F64, [F64; n]) -> Matrix<n, m>,
   normal: fn() -> F64,
-) -> [F64; n] {
-  require steps >= 1
+) -> Position<n> {
+  claim step.calls.size == period.steps
+  claim draws().size == m * period.steps
+  claim identical(result, path_end(from, period, draws(), drift, noise))
 
-  claim step.calls.size == steps
-  claim draws().size == m * steps
-  claim identical(result, path_end(start, duration, steps, draws(), drift, noise))
-
-  dt = duration / F64(steps)
-  var at = starting_at(start)
-  for index in 0..steps {
+  dt = period.length / F64(period.steps)
+  var at = from
+  for index in 0..period.steps {
     invariant draws().size == m * index
-    invariant identical(at, walk(start, dt, increments<m>(draws(), index, dt), drift, noise))
+    invariant identical(at, walk(from, period, dt, increments<m>(draws(), index, dt), drift, noise))
 
     spec earlier = increments<m>(draws(), index, dt)
     dw = increment<m>(dt, normal)
-    at = step(at, F64(index) * dt, dt, dw, drift, noise)
+    at = step(at, period.time_of(index, dt), dt, dw, drift, noise)
 
     // The new draws add this step's noise, and leave that of the earlier steps as it was.
     spec now = increments<m>(draws(), index + 1, dt)
     prove identical(now[..index], earlier) and identical(now[index], dw)
   }
 
-  at.state
+  at
 }
 
 pub data Pair<T> { fine: T, coarse: T }
 
-// Returns where two paths end. The fine one takes two steps for each step of the coarse one.
+// Takes two paths through a period. The coarse one takes its steps, and the fine one two for each.
 pub fn pair<n, m>(
-  start: [F64; n],
-  duration: F64,
-  coarse_steps: Int,
+  from: Pair<Position<n>>,
+  period: Period,
   drift: fn(F64, [F64; n]) -> [F64; n],
   noise: fn(F64, [F64; n]) -> Matrix<n, m>,
   normal: fn() -> F64,
-) -> Pair<[F64; n]> {
-  require coarse_steps >= 1
-
-  claim step.calls.size == 3 * coarse_steps
+) -> Pair<Position<n>> {
+  claim step.calls.size == 3 * period.steps
   claim never uses step except [step_pair]
 
   // The fine path is just what `single` would make of the same draws. The coarse one draws nothing,
   // and feels its partner's noise summed in pairs.
-  claim draws().size == m * 2 * coarse_steps
-  claim identical(result.fine, path_end(start, duration, 2 * coarse_steps, draws(), drift, noise))
-  claim identical(
-    result.coarse,
-    coarse_path_end(start, duration, coarse_steps, draws(), drift, noise),
-  )
+  claim draws().size == m * 2 * period.steps
+  claim identical(result.fine, path_end(from.fine, finer(period, 2), draws(), drift, noise))
+  claim identical(result.coarse, coarse_path_end(from.coarse, period, draws(), drift, noise))
 
-  dt = duration / F64(coarse_steps)
-  half = duration / F64(2 * coarse_steps)
-  var at = Pair { fine: starting_at(start), coarse: starting_at(start) }
-  for index in 0..coarse_steps {
+  dt = period.length / F64(period.steps)
+  half = period.length / F64(2 * period.steps)
+  var at = from
+  for index in 0..period.steps {
     spec dws = increments<m>(draws(), 2 * index, half)
 
     // Stating the counts keeps their proofs quick, beside the long ones about the paths.
     invariant step.calls.size == 3 * index and draws().size == m * 2 * index
-    invariant identical(at.fine, walk(start, half, dws, drift, noise))
-    invariant identical(at.coarse, walk(start, dt, summed_in_pairs(dws), drift, noise))
+    invariant identical(at.fine, walk(from.fine, period, half, dws, drift, noise))
+    invariant identical(
+      at.coarse,
+      walk(from.coarse, period, dt, summed_in_pairs(dws), drift, noise),
+    )
 
     spec earlier = increments<m>(draws(), 2 * index, half)
     first = increment<m>(half, normal)
     second = increment<m>(half, normal)
-    at = step_pair(at, index, dt, half, first, second, drift, noise)
+    at = step_pair(at, period, index, dt, half, first, second, drift, noise)
 
     // The new draws add this step's noise to each path, and leave the earlier steps' as it was.
     spec now = increments<m>(draws(), 2 * index + 2, half)
@@ -94,12 +93,13 @@ pub fn pair<n, m>(
     prove identical(summed_in_pairs(now)[index], summed(first, second))
   }
 
-  Pair { fine: at.fine.state, coarse: at.coarse.state }
+  at
 }
 
 // Moves both paths over the coarse step `index`, given the noise for each half of it.
 fn step_pair<n, m>(
   at: Pair<Position<n>>,
+  period: Period,
   index: Int,
   dt: F64,
   half: F64,
@@ -111,17 +111,18 @@ fn step_pair<n, m>(
   claim step.calls.size == 3 and draw_normal never called
 
   // Each path goes on from its own position, and the coarse one feels the fine one's noise, summed.
-  spec middle = step(at.fine, F64(2 * index) * half, half, first, drift, noise)
+  spec middle = step(at.fine, period.time_of(2 * index, half), half, first, drift, noise)
   spec both = summed(first, second)
 
-  claim identical(result.fine, step(middle, F64(2 * index + 1) * half, half, second, drift, noise))
-  claim identical(result.coarse, step(at.coarse, F64(index) * dt, dt, both, drift, noise))
+  claim identical(
+    result.fine,
+    step(middle, period.time_of(2 * index + 1, half), half, second, drift, noise),
+  )
+  claim identical(result.coarse, step(at.coarse, period.time_of(index, dt), dt, both, drift, noise))
 
-  // A time is always a step's number times its length. The levels only cancel if paths with the
-  // same steps round their times alike, since `drift` or `noise` may jump at one of them.
-  halfway = step(at.fine, F64(2 * index) * half, half, first, drift, noise)
-  fine = step(halfway, F64(2 * index + 1) * half, half, second, drift, noise)
-  coarse = step(at.coarse, F64(index) * dt, dt, summed(first, second), drift, noise)
+  halfway = step(at.fine, period.time_of(2 * index, half), half, first, drift, noise)
+  fine = step(halfway, period.time_of(2 * index + 1, half), half, second, drift, noise)
+  coarse = step(at.coarse, period.time_of(index, dt), dt, summed(first, second), drift, noise)
   Pair { fine, coarse }
 }
 

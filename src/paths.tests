@@ -3,17 +3,41 @@ import random
 // Hands out the numbers in order.
 fn next_of(edit numbers: List<F64>) -> F64 { numbers.remove(0) }
 
+fn whole_single<n, m>(
+  start: [F64; n],
+  duration: F64,
+  steps: Int,
+  drift: fn(F64, [F64; n]) -> [F64; n],
+  noise: fn(F64, [F64; n]) -> Matrix<n, m>,
+  normal: fn() -> F64,
+) -> [F64; n] {
+  single(starting_at(start), Period.whole(duration, steps), drift, noise, normal).state
+}
+
+fn whole_pair<n, m>(
+  start: [F64; n],
+  duration: F64,
+  steps: Int,
+  drift: fn(F64, [F64; n]) -> [F64; n],
+  noise: fn(F64, [F64; n]) -> Matrix<n, m>,
+  normal: fn() -> F64,
+) -> Pair<[F64; n]> {
+  from = Pair { fine: starting_at(start), coarse: starting_at(start) }
+  ends = pair(from, Period.whole(duration, steps), drift, noise, normal)
+  Pair { fine: ends.fine.state, coarse: ends.coarse.state }
+}
+
 // With dX = t dt + X dW and steps of 4, a draw of z is a dW of 2z.
 test "a single path matches one worked by hand" {
   var draws: List<F64> = [1.0, -0.25]
-  end = single([1.0], 8.0, 2, (t, _) => [t], (_, x) => [x], () => next_of(edit draws))
+  end = whole_single([1.0], 8.0, 2, (t, _) => [t], (_, x) => [x], () => next_of(edit draws))
   expect end == [3.0 + 4.0 * 4.0 + 3.0 * -0.5]
   expect draws.is_empty()
 }
 
 test "a pair matches one worked by hand" {
   var draws: List<F64> = [1.0, -0.25]
-  ends = pair([1.0], 8.0, 1, (t, _) => [t], (_, x) => [x], () => next_of(edit draws))
+  ends = whole_pair([1.0], 8.0, 1, (t, _) => [t], (_, x) => [x], () => next_of(edit draws))
   expect ends == Pair { fine: [17.5], coarse: [1.0 + (2.0 - 0.5)] }
   expect draws.is_empty()
 }
@@ -21,7 +45,14 @@ test "a pair matches one worked by hand" {
 test "each row of the noise belongs to a component, and each column to a source" {
   var draws: List<F64> = [1.0, 10.0, 100.0]
   strengths = [[1.0, 2.0, 3.0], [4.0, 5.0, 6.0]]
-  end = single([0.0, 0.0], 1.0, 1, (_, x) => x, (_, _) => strengths, () => next_of(edit draws))
+  end = whole_single(
+    [0.0, 0.0],
+    1.0,
+    1,
+    (_, x) => x,
+    (_, _) => strengths,
+    () => next_of(edit draws),
+  )
   expect end == [321.0, 654.0]
 }
 
@@ -42,9 +73,9 @@ test "a pair is two single paths, the coarse one with the noise summed in pairs"
 
   var pair_draws = copy draws, fine_draws = copy draws
   start = [1.0, -1.0]
-  ends = pair(start, 1.5, steps, swirl, shake, () => next_of(edit pair_draws))
-  fine = single(start, 1.5, 2 * steps, swirl, shake, () => next_of(edit fine_draws))
-  coarse = single(start, 1.5, steps, swirl, shake, () => next_of(edit coarse_draws))
+  ends = whole_pair(start, 1.5, steps, swirl, shake, () => next_of(edit pair_draws))
+  fine = whole_single(start, 1.5, 2 * steps, swirl, shake, () => next_of(edit fine_draws))
+  coarse = whole_single(start, 1.5, steps, swirl, shake, () => next_of(edit coarse_draws))
   expect pair_draws.is_empty() and ends.fine == fine
   for i in 0..2 { expect ends.coarse[i].is_near(coarse[i], 1e-11) }
 }
@@ -70,7 +101,7 @@ fn expect_exact_ends(variables: [Variable; 2], coarse_steps: Int, seed: Int) {
   strengths = [[F64(a.strength.value())], [F64(b.strength.value())]]
 
   var left = (draws + draws).reversed()
-  alone = single(
+  alone = whole_single(
     start,
     F64(steps),
     steps,
@@ -79,7 +110,7 @@ fn expect_exact_ends(variables: [Variable; 2], coarse_steps: Int, seed: Int) {
     () => { F64(left.pop() else panic("too many draws")) },
   )
 
-  ends = pair(
+  ends = whole_pair(
     start,
     F64(steps),
     coarse_steps,

@@ -1,8 +1,9 @@
 // Turns a level's paths into one sample: an outcome, or a correction to one.
 
-import ./euler { coarse_path_end, path_end }
+import ./calendar { Period }
+import ./euler { coarse_path_end, origin, path_end, undated }
 import ./ladder { Grid, Sample }
-import ./paths { Matrix }
+import ./paths { Matrix, Pair }
 
 pub fn simulate<n, m>(
   grid: Grid,
@@ -16,14 +17,17 @@ pub fn simulate<n, m>(
   // A sample takes just the steps that its level is charged for.
   claim grid.is_charged(paths.step.calls.size)
 
+  from = paths.starting_at(start)
   match grid {
     :single(steps) => {
-      end = paths.single(start, duration, steps, drift, noise, normal)
+      end = paths.single(from, Period.whole(duration, steps), drift, noise, normal).state
       Sample { value: score(end, outcome), end }
     }
     :pair(coarse_steps) => {
-      ends = paths.pair(start, duration, coarse_steps, drift, noise, normal)
-      Sample { value: score(ends.fine, outcome) - score(ends.coarse, outcome), end: ends.fine }
+      period = Period.whole(duration, coarse_steps)
+      Pair { fine, coarse } =
+        paths.pair(Pair { fine: from, coarse: from }, period, drift, noise, normal)
+      Sample { value: score(fine.state, outcome) - score(coarse.state, outcome), end: fine.state }
     }
   }
 }
@@ -51,13 +55,13 @@ pub spec fn is_sample<n, m>(
   match grid {
     :single(steps) => {
       if normals.size != m * steps { return false }
-      end = path_end(start, duration, steps, normals, drift, noise)
+      end = path_end(origin(start), undated(duration, steps), normals, drift, noise).state
       identical(sample.value, score_of(end, outcome)) and identical(sample.end, end)
     }
     :pair(steps) => {
       if normals.size != m * 2 * steps or 2 * steps > Int.max_value() { return false }
-      fine = path_end(start, duration, 2 * steps, normals, drift, noise)
-      coarse = coarse_path_end(start, duration, steps, normals, drift, noise)
+      fine = path_end(origin(start), undated(duration, 2 * steps), normals, drift, noise).state
+      coarse = coarse_path_end(origin(start), undated(duration, steps), normals, drift, noise).state
       identical(sample.value, score_of(fine, outcome) - score_of(coarse, outcome))
         and identical(sample.end, fine)
     }

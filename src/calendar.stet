@@ -65,6 +65,8 @@ pub fn Period.whole(duration: F64, steps: Steps) -> Period {
   Period { start: -0.0, length: duration, steps, latest: F64.infinity() }
 }
 
+pub fn Period.split(self, splits: Steps) -> Period { Period { ..self, steps: @steps * splits } }
+
 // When a period's step starts. The levels only cancel if paths with the same steps round their
 // times alike, since `drift` or `noise` may jump at one of them, so every time comes from here.
 pub fn Period.time_of(self, index: Int, dt: F64) -> F64 {

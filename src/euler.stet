@@ -132,3 +132,82 @@ spec fn plus<m>(first: [F64; m], second: [F64; m]) -> [F64; m] {
   for source in 0..m { total[source] += second[source] }
   total
 }
+
+// Where a path is after these periods, having acted between each and the next. It takes `splits`
+// steps for each of theirs.
+pub spec fn reached<n, m>(
+  start: [F64; n],
+  periods: [Period],
+  splits: Int,
+  draws: [F64],
+  drift: fn(F64, [F64; n]) -> [F64; n],
+  noise: fn(F64, [F64; n]) -> [[F64; m]; n],
+  action: fn(Int, F64, [F64; n]) -> [F64; n],
+) -> Position<n> {
+  require splits >= 1, periods.size <= Int.max_value(), has_draws_for<m>(draws, periods, splits)
+
+  period = periods.last() else return origin(start)
+  earlier = periods[..periods.size - 1]
+  used = m * steps_in(earlier, splits)
+  at = reached(start, earlier, splits, draws[..used], drift, noise, action)
+  from = if earlier.size == 0 { at } else { acted(at, earlier.size - 1, period.start, action) }
+  path_end(from, finer(period, splits), draws[used..], drift, noise)
+}
+
+// The same for a coarse path, given its partner's draws.
+pub spec fn coarse_reached<n, m>(
+  start: [F64; n],
+  periods: [Period],
+  splits: Int,
+  draws: [F64],
+  drift: fn(F64, [F64; n]) -> [F64; n],
+  noise: fn(F64, [F64; n]) -> [[F64; m]; n],
+  action: fn(Int, F64, [F64; n]) -> [F64; n],
+) -> Position<n> {
+  require splits >= 1, periods.size <= Int.max_value(), has_draws_for<m>(draws, periods, 2 * splits)
+
+  period = periods.last() else return origin(start)
+  earlier = periods[..periods.size - 1]
+  used = m * steps_in(earlier, 2 * splits)
+  at = coarse_reached(start, earlier, splits, draws[..used], drift, noise, action)
+  from = if earlier.size == 0 { at } else { acted(at, earlier.size - 1, period.start, action) }
+  coarse_path_end(from, finer(period, splits), draws[used..], drift, noise)
+}
+
+pub spec fn steps_in(periods: [Period], splits: Int) -> Int {
+  periods.sum(period => period.steps) * splits
+}
+
+// There's one draw for each source at each step, and those steps can be counted.
+pub spec fn has_draws_for<m>(draws: [F64], periods: [Period], splits: Int) -> Bool {
+  draws.size == m * steps_in(periods, splits)
+    and every period in periods { period.steps * splits <= Int.max_value() }
+}
+
+// A path goes on from the state that its action returns, and only a variable that's changed loses
+// its remainder. A path that has blown up doesn't act.
+pub spec fn acted<n>(
+  at: Position<n>,
+  index: Int,
+  date: F64,
+  action: fn(Int, F64, [F64; n]) -> [F64; n],
+) -> Position<n> {
+  require 0 <= index <= Int.max_value()
+
+  if any x in at.state { not x.is_finite() } { return at }
+  state = action(index, date, at.state)
+  Position { state, remainder: kept(at, state) }
+}
+
+spec fn kept<n>(at: Position<n>, state: [F64; n]) -> [F64; n] {
+  claim every i in 0..n {
+    identical(result[i], if state[i] == at.state[i] { at.remainder[i] } else { 0.0 })
+  }
+
+  var remainder = [0.0; n]
+  for i in 0..n {
+    remainder[i] = if state[i] == at.state[i] { at.remainder[i] } else { 0.0 }
+  }
+
+  remainder
+}

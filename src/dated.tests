@@ -1,0 +1,43 @@
+// The coarse steps have lengths of 2 and 8, so a draw of z is a dW of z and then of 2z.
+test "each path of a pair acts on its own state, as worked by hand" {
+  var draws: List<F64> = [1.0, 2.0, 0.5, -0.25], seen = List<(Int, F64, F64)>()
+  ends = pair(
+    start: [1.0],
+    calendar: Calendar(10.0, [2.0], 1),
+    splits: 1,
+    drift: (t, _) => [t],
+    noise: (_, x) => [x],
+    action: (index, date, [x]) => {
+      seen.push((index, date, x))
+      [10.0 * x]
+    },
+    normal: () => draws.remove(0),
+  )
+
+  expect seen == [(0, 2.0, 2.0 + 1.0 + 2.0 * 2.0), (0, 2.0, 1.0 + 3.0)]
+  expect ends.fine == [148.0 + 6.0 * 4.0 + 148.0 * -0.5]
+  expect ends.coarse == [40.0 + 2.0 * 8.0 + 40.0 * 0.5]
+  expect draws.is_empty()
+}
+
+// The floats near 1e12 are 0.00012 apart, and a variable gains 0.00005 between dates.
+test "on every path, only the variable that an action changes loses its remainder" {
+  changed = each(0, 1)
+  calendar = Calendar(1.0, List.filled_by(1000, k => F64(k + 1) / 1000.0), 4)
+  start = [1e12; 2]
+  alone = single(start, calendar, 1, creep, calm, (k, _, x) => nudge(k, x, changed), () => 0.0)
+  ends = pair(start, calendar, 1, creep, calm, (k, _, x) => nudge(k, x, changed), () => 0.0)
+  for end in [alone, ends.fine, ends.coarse] {
+    expect end[changed] == 1e12 and end[1 - changed] == 1e12 + 0.05
+  }
+}
+
+fn creep(_time: F64, _state: [F64; 2]) -> [F64; 2] { [0.05; 2] }
+fn calm(_time: F64, _state: [F64; 2]) -> Matrix<2, 1> { [[0.0]; 2] }
+
+// Moves one variable up on even dates, and back down on odd ones.
+fn nudge(index: Int, state: [F64; 2], variable: Int) -> [F64; 2] {
+  var next = state
+  next[variable] += if index % 2 == 0 { 1.0 } else { -1.0 }
+  next
+}

@@ -5,12 +5,13 @@
 
 pub module
 
+import ./src/calendar as calendars { Calendar, are_in_order, is_first_bad_date }
 import ./src/ladder
 import ./src/paths { draws }
 import ./src/plan
 import ./src/report
 import ./src/run { has_no_variance, is_sound, is_within, paths_ended_alike }
-import ./src/samples { is_sample }
+import ./src/samples { is_dated_sample, is_sample }
 
 pub type Goal = plan.Goal
 pub type Tolerance = plan.Tolerance
@@ -21,6 +22,7 @@ pub type WeakOrder = report.WeakOrder
 pub type Report = report.Report
 pub type Level = report.Level
 
+pub type BadDate = calendars.BadDate
 pub type BudgetTooSmall = run.BudgetTooSmall
 pub type OutOfBudget = run.OutOfBudget
 pub type NoVariance = run.NoVariance
@@ -142,5 +144,153 @@ pub fn estimate_system<n, m>(
     claim is_sample(result, grid, draws(), start, duration, drift, noise, outcome)
 
     samples.simulate(grid, start, duration, drift, noise, outcome, normal)
+  })
+}
+
+// Like `estimate`, but each path stops on `dates`, which have to rise from 0 to `duration` at most.
+// There `action` is given the date's index, the date and the state, and returns the state to go on
+// from. Paths take turns to call it, so whatever one must remember belongs in its variables.
+pub fn estimate_with_dates(
+  start: F64,
+  duration: TimeSpan,
+  drift: fn(F64, F64) -> F64,
+  noise: fn(F64, F64) -> F64,
+  dates: [F64],
+  action: fn(Int, F64, F64) -> F64,
+  outcome: fn(F64) -> F64,
+  goal: Goal,
+  normal: fn() -> F64,
+) -> Report fails BadDate | BudgetTooSmall | OutOfBudget | NoVariance | NotFinite {
+  claim if succeeds { is_within(result, goal.tolerance) and is_sound(result, goal) }
+
+  claim if fails OutOfBudget(failure) {
+    not is_within(failure.report, goal.tolerance) and is_sound(failure.report, goal)
+  }
+
+  claim if succeeds and has_no_variance(result) { paths_ended_alike<1>() }
+  claim if fails NoVariance { report } {
+    has_no_variance(report) and is_within(report, goal.tolerance) and is_sound(report, goal)
+  }
+
+  claim (fails BadDate) == not are_in_order(dates, duration)
+  claim if fails BadDate { index } {
+    is_first_bad_date(index, dates, duration) and run.to_goal never called
+  }
+
+  claim if Calendar(duration, dates, goal.coarsest_steps) returns made {
+    (fails BudgetTooSmall) == (goal.budget < 10 * made.steps * goal.pilot_samples)
+  }
+
+  claim terminates
+
+  // It makes one run of a system of one variable, and returns that run's report as it is.
+  claim before estimate_system_with_dates(duration: span, dates: days, goal: given) {
+    identical(span, duration) and identical(days, dates) and identical(given, goal)
+  }
+
+  claim estimate_system_with_dates.calls.size == 1
+  claim if succeeds {
+    last estimate_system_with_dates returned found and identical(result, found)
+  }
+
+  claim if fails OutOfBudget(failure) {
+    every estimate_system_with_dates failed problem {
+      problem is OutOfBudget(found) and identical(failure, found)
+    }
+  }
+
+  claim if fails NoVariance(failure) {
+    every estimate_system_with_dates failed problem {
+      problem is NoVariance(found) and identical(failure, found)
+    }
+  }
+
+  estimate_system_with_dates<1, 1>(
+    [start],
+    duration,
+    (time, state) => {
+      claim identical(result[0], drift(time, state[0]))
+
+      [drift(time, state[0])]
+    },
+    (time, state) => {
+      claim identical(result[0][0], noise(time, state[0]))
+
+      [[noise(time, state[0])]]
+    },
+    dates,
+    (index, date, state) => {
+      claim identical(result[0], action(index, date, state[0]))
+
+      [action(index, date, state[0])]
+    },
+    state => {
+      claim identical(result, outcome(state[0]))
+
+      outcome(state[0])
+    },
+    goal,
+    normal,
+  )
+}
+
+// The same for a system, as in `estimate_system`.
+pub fn estimate_system_with_dates<n, m>(
+  start: [F64; n],
+  duration: TimeSpan,
+  drift: fn(F64, [F64; n]) -> [F64; n],
+  noise: fn(F64, [F64; n]) -> [[F64; m]; n],
+  dates: [F64],
+  action: fn(Int, F64, [F64; n]) -> [F64; n],
+  outcome: fn([F64; n]) -> F64,
+  goal: Goal,
+  normal: fn() -> F64,
+) -> Report fails BadDate | BudgetTooSmall | OutOfBudget | NoVariance | NotFinite {
+  claim if succeeds { is_within(result, goal.tolerance) and is_sound(result, goal) }
+
+  claim if fails OutOfBudget(failure) {
+    not is_within(failure.report, goal.tolerance) and is_sound(failure.report, goal)
+  }
+
+  claim if succeeds and has_no_variance(result) { paths_ended_alike<n>() }
+  claim if fails NoVariance { report } {
+    has_no_variance(report) and is_within(report, goal.tolerance) and is_sound(report, goal)
+  }
+
+  claim (fails BadDate) == not are_in_order(dates, duration)
+  claim if fails BadDate { index } {
+    is_first_bad_date(index, dates, duration) and run.to_goal never called
+  }
+
+  claim if Calendar(duration, dates, goal.coarsest_steps) returns made {
+    (fails BudgetTooSmall) == (goal.budget < 10 * made.steps * goal.pilot_samples)
+  }
+
+  claim terminates
+
+  // It makes one run toward the caller's goal, from the calendar's steps, and returns that run's
+  // report as it is.
+  claim run.to_goal.calls.size == 1
+  claim before run.to_goal(given, _) {
+    last Calendar.new returned made
+      and identical(given, Goal { ..goal, coarsest_steps: made.steps })
+  }
+
+  claim if succeeds { last run.to_goal returned found and identical(result, found) }
+  claim if fails OutOfBudget(failure) {
+    every run.to_goal failed problem { problem is OutOfBudget(found) and identical(failure, found) }
+  }
+
+  claim if fails NoVariance(failure) {
+    every run.to_goal failed problem { problem is NoVariance(found) and identical(failure, found) }
+  }
+
+  calendar = Calendar(duration, dates, goal.coarsest_steps)
+  run.to_goal(Goal { ..goal, coarsest_steps: calendar.steps }, grid => {
+    // Each sample is of the caller's equation, on the grid that the run asked and paid for.
+    claim grid.is_charged(paths.step.calls.size)
+    claim is_dated_sample(result, grid, draws(), start, calendar, drift, noise, action, outcome)
+
+    samples.simulate_with_dates(grid, start, calendar, drift, noise, action, outcome, normal)
   })
 }

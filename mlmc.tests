@@ -436,3 +436,210 @@ test "small steps count if a large variable is measured from its start" {
   total = estimate(0.0, 1.0, (_, _) => 0.05, (_, _) => 0.0, gain => 1e12 + gain, goal, () => 0.0)
   expect total.estimate == 1e12 + 0.05
 }
+
+const usual = Goal { tolerance: 0.005, budget: 100_000_000 }
+
+// These are k / count, for k from 1 to count.
+fn even_dates(count: Int) -> List<F64> { List.filled_by(count, k => F64(k + 1) / F64(count)) }
+
+// Estimates x, in an equation that has no noise.
+fn noiseless(
+  start: F64,
+  drift: fn(F64) -> F64,
+  dates: [F64],
+  action: fn(Int, F64, F64) -> F64,
+  goal: Goal = usual,
+  duration: TimeSpan = 1.0,
+) -> Report {
+  estimate_with_dates(
+    start,
+    duration,
+    (t, _) => drift(t),
+    (_, _) => 0.0,
+    dates,
+    action,
+    x => x,
+    goal,
+    () => 1.0,
+  )
+}
+
+fn unchanged(_index: Int, _date: F64, x: F64) -> F64 { x }
+
+fn until(stop: F64, rate: F64, time: F64) -> F64 {
+  if time < stop { rate } else { 0.0 }
+}
+
+test "a step starts on a date, and the report and the budget count the steps that it adds" {
+  var times = List<F64>()
+  goal = Goal { ..usual, budget: each(100_000_000, 50_000) }
+  found = noiseless(0.0, time => {
+    times.push(time)
+    until(0.44, 1.0, time)
+  }, [0.44], unchanged, goal)
+
+  expect times[..3] == [0.0, 0.22, 0.44]
+  expect times[3].is_near(0.6267, 0.0001) and times[4].is_near(0.8133, 0.0001)
+  expect found.estimate.is_near(0.44, 1e-12)
+  expect found.levels.map(level => level.steps_per_path) == [5, 10, 20]
+  expect found.steps == 50_000 and times.size == 50_000
+}
+
+test "a budget is too small if it won't pay for the steps that dates add" {
+  goal = Goal { ..usual, budget: 49_999 }
+  expect noiseless(0.0, _ => panic("no step is due"), [0.44], unchanged, goal) fails BudgetTooSmall(
+    failure
+  ) and "{failure}".contains("10 * pilot_samples * the steps in a path of level 0")
+
+  most = Goal { ..usual, budget: Int.max_value(), coarsest_steps: Int.max_value() }
+  expect noiseless(0.0, _ => 0.0, [each(0.0, 0.44, 1.0)], unchanged, most) fails BudgetTooSmall {}
+}
+
+test "a date's rounding adds no step" {
+  (coarsest_steps, steps) = each((4, 12), (12, 12), (13, 24), (24, 24))
+  monthly = noiseless(0.0, _ => 1.0, even_dates(12), unchanged, Goal { ..usual, coarsest_steps })
+  expect monthly.levels[0].steps_per_path == steps
+}
+
+test "a short period gets a step of its own" {
+  expect noiseless(0.0, _ => 1.0, [0.001], unchanged).levels[0].steps_per_path == 5
+}
+
+test "a path acts before its first step, between steps, and before its outcome" {
+  var seen = List<(Int, F64, F64)>()
+  found = noiseless(1.0, _ => 1.0, [0.0, 0.5, 1.0], (index, date, x) => {
+    seen.push((index, date, x))
+    2.0 * x + F64(index)
+  })
+
+  expect found.estimate == 15.0 and found.steps == 40_000 and seen.size == 15_000
+  for call in [(0, 0.0, 1.0), (1, 0.5, 2.5), (2, 1.0, 6.5)] {
+    expect seen.count(other => other == call) == 5000
+  }
+}
+
+test "in no time, a path still acts once" {
+  var actions = 0
+  found = noiseless(
+    1.0,
+    _ => 1.0,
+    [0.0],
+    (index, _, x) => {
+      actions += 1
+      2.0 * x + F64(index)
+    },
+    duration: 0.0,
+  )
+
+  expect found.estimate == 2.0 and found.steps == 40_000 and actions == 5000
+}
+
+test "a bad date fails the run before the budget is checked or anything is called" {
+  cases: List<(List<F64>, Int)> = [
+    ([-0.1], 0),
+    ([0.5, 0.5], 1),
+    ([0.5, 1.5], 1),
+    ([0.5, F64.nan(), 0.2], 1),
+    ([0.2, 0.7, 0.6], 2),
+  ]
+
+  for (dates, index) in cases {
+    expect estimate_with_dates(
+      start: 0.0,
+      duration: 1.0,
+      drift: (_, _) => panic("drift was called"),
+      noise: (_, _) => panic("noise was called"),
+      dates: dates,
+      action: (_, _, _) => panic("action was called"),
+      outcome: _ => panic("outcome was called"),
+      goal: Goal { ..usual, budget: 1 },
+      normal: () => panic("normal was called"),
+    ) fails BadDate(failure)
+      and failure.index == index
+      and "{failure}".contains("index {index}")
+  }
+}
+
+test "an empty list, or idle dates at the two ends, give the report of a run without dates" (
+  seed: u32,
+) {
+  dates = [0.0, 0.7][each(0, 1)..each(1, 2)]
+  goal = Goal { ..usual, tolerance: 0.03, coarsest_steps: 3, pilot_samples: 20 }
+  var rng = random.new(seed), same = random.new(seed)
+  expect estimate_with_dates(
+    2.0,
+    0.7,
+    (t, x) => t - x,
+    (t, _) => t,
+    dates,
+    unchanged,
+    x => x * x,
+    goal,
+    () => rng.normal(),
+  ) == estimate(2.0, 0.7, (t, x) => t - x, (t, _) => t, x => x * x, goal, () => same.normal())
+}
+
+test "a large variable keeps its small steps while an action changes another" {
+  found = estimate_system_with_dates(
+    start: [1e12, 0.0],
+    duration: 1.0,
+    drift: (_, _) => [0.05, 0.0],
+    noise: (_, _) => [[0.0]; 2],
+    dates: even_dates(1000),
+    action: (_, _, [x, y]) => [x, y + 1.0],
+    outcome: [x, y] => (x - 1e12) + y,
+    goal: usual,
+    normal: () => 1.0,
+  )
+
+  expect found.estimate.is_near(1000.05, 0.001) and found.steps == 10_000_000
+}
+
+test "a variable that an action changes goes on from exactly that value" {
+  expect noiseless(1e12, t => until(0.5, 0.0001, t), [0.5], (_, _, _) => 0.0).estimate == 0.0
+}
+
+test "a path that reaches a date blown up fails the run, and doesn't act" {
+  rate = each(F64.infinity(), -F64.infinity(), F64.nan())
+  var actions = 0
+  expect noiseless(0.0, t => until(0.5, rate, t), [0.5], (_, _, _) => {
+    actions += 1
+    0.0
+  }) fails NotFinite { level: 0 }
+
+  expect actions == 0
+}
+
+test "a path that leaves a date blown up fails the run, and doesn't act again" {
+  bad = each(F64.nan(), F64.infinity())
+  var seen = List<Int>()
+  expect noiseless(0.0, _ => 0.0, [0.25, 0.5], (index, _, _) => {
+    seen.push(index)
+    if index == 0 { bad } else { 0.0 }
+  }) fails NotFinite { level: 0 }
+
+  expect seen == [0]
+}
+
+// There are three dates, and two samples at each level. So level 0 makes 6 calls and the others 12.
+test "one variable that any one action blows up fails the run at that level" {
+  (bad_call, variable) = (each(0..30), each(0, 1))
+  var calls = 0
+  expect estimate_system_with_dates(
+    start: [0.0; 2],
+    duration: 1.0,
+    drift: (_, _) => [0.0; 2],
+    noise: (_, _) => [[0.0]; 2],
+    dates: [0.0, 0.5, 1.0],
+    action: (_, _, state) => {
+      if state != [0.0; 2] { panic("the action was given {state}") }
+      var next = [0.0; 2]
+      if calls == bad_call { next[variable] = F64.infinity() }
+      calls += 1
+      next
+    },
+    outcome: _ => 1.0,
+    goal: Goal { ..usual, pilot_samples: 2 },
+    normal: () => 1.0,
+  ) fails NotFinite { level } and level == (bad_call + 6) / 12
+}

@@ -50,6 +50,13 @@ pub fn Calendar.new(duration: F64, dates: [F64], coarsest_steps: Steps) -> Calen
 
 pub fn Calendar.date_count(self) -> Size { @periods.size - 1 }
 
+// How many steps a path takes for each one of level 0, if it takes so many in all.
+pub fn Calendar.splits_for(self, steps: Steps) -> Steps {
+  require steps % @steps == 0
+
+  steps / @steps
+}
+
 // The fewest equal steps that are no longer than duration / coarsest_steps.
 fn steps_between(start: F64, end: F64, duration: F64, coarsest_steps: Steps) -> Int {
   if start == 0.0 and end == duration { return coarsest_steps }

@@ -15,7 +15,8 @@ pub data BudgetTooSmall {}
 
 pub BudgetTooSmall is Shown {
   fn text(self) -> Text {
-    "the budget must be at least {first_levels_cost} * coarsest_steps * pilot_samples"
+    "the budget must be at least {first_levels_cost} * pilot_samples * the steps in a path of "
+      + "level 0, which is coarsest_steps if there are no dates"
   }
 }
 

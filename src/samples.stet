@@ -1,10 +1,15 @@
 // Turns a level's paths into one sample: an outcome, or a correction to one.
 
-import ./calendar { Period }
-import ./euler { coarse_path_end, origin, path_end, undated }
+import ./calendar { Calendar, Period }
+import ./dated
+import ./euler {
+  coarse_path_end, coarse_reached, has_draws_for, origin, path_end, reached, undated,
+}
 import ./ladder { Grid, Sample }
 import ./paths { Matrix, Pair }
 
+// A run with no dates has this to itself, since walking an empty calendar would make its short
+// paths over a fifth slower.
 pub fn simulate<n, m>(
   grid: Grid,
   start: [F64; n],
@@ -28,6 +33,31 @@ pub fn simulate<n, m>(
       Pair { fine, coarse } =
         paths.pair(Pair { fine: from, coarse: from }, period, drift, noise, normal)
       Sample { value: score(fine.state, outcome) - score(coarse.state, outcome), end: fine.state }
+    }
+  }
+}
+
+pub fn simulate_with_dates<n, m>(
+  grid: Grid,
+  start: [F64; n],
+  calendar: Calendar,
+  drift: fn(F64, [F64; n]) -> [F64; n],
+  noise: fn(F64, [F64; n]) -> Matrix<n, m>,
+  action: fn(Int, F64, [F64; n]) -> [F64; n],
+  outcome: fn([F64; n]) -> F64,
+  normal: fn() -> F64,
+) -> Sample<n> {
+  claim grid.is_charged(paths.step.calls.size)
+
+  match grid {
+    :single(steps) => {
+      end = dated.single(start, calendar, calendar.splits_for(steps), drift, noise, action, normal)
+      Sample { value: score(end, outcome), end }
+    }
+    :pair(coarse_steps) => {
+      splits = calendar.splits_for(coarse_steps)
+      ends = dated.pair(start, calendar, splits, drift, noise, action, normal)
+      Sample { value: score(ends.fine, outcome) - score(ends.coarse, outcome), end: ends.fine }
     }
   }
 }
@@ -62,6 +92,37 @@ pub spec fn is_sample<n, m>(
       if normals.size != m * 2 * steps or 2 * steps > Int.max_value() { return false }
       fine = path_end(origin(start), undated(duration, 2 * steps), normals, drift, noise).state
       coarse = coarse_path_end(origin(start), undated(duration, steps), normals, drift, noise).state
+      identical(sample.value, score_of(fine, outcome) - score_of(coarse, outcome))
+        and identical(sample.end, fine)
+    }
+  }
+}
+
+// The same, for paths that act on a calendar's dates.
+pub spec fn is_dated_sample<n, m>(
+  sample: Sample<n>,
+  grid: Grid,
+  normals: [F64],
+  start: [F64; n],
+  calendar: Calendar,
+  drift: fn(F64, [F64; n]) -> [F64; n],
+  noise: fn(F64, [F64; n]) -> Matrix<n, m>,
+  action: fn(Int, F64, [F64; n]) -> [F64; n],
+  outcome: fn([F64; n]) -> F64,
+) -> Bool {
+  periods = calendar.periods
+  match grid {
+    :single(steps) => {
+      splits = steps / calendar.steps
+      if splits < 1 or not has_draws_for<m>(normals, periods, splits) { return false }
+      end = reached(start, periods, splits, normals, drift, noise, action).state
+      identical(sample.value, score_of(end, outcome)) and identical(sample.end, end)
+    }
+    :pair(steps) => {
+      splits = steps / calendar.steps
+      if splits < 1 or not has_draws_for<m>(normals, periods, 2 * splits) { return false }
+      fine = reached(start, periods, 2 * splits, normals, drift, noise, action).state
+      coarse = coarse_reached(start, periods, splits, normals, drift, noise, action).state
       identical(sample.value, score_of(fine, outcome) - score_of(coarse, outcome))
         and identical(sample.end, fine)
     }

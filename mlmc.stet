@@ -10,7 +10,7 @@ import ./src/ladder
 import ./src/paths { draws }
 import ./src/plan
 import ./src/report
-import ./src/run { has_no_variance, is_sound, is_within, paths_ended_alike }
+import ./src/run { has_no_variance, is_sound, is_within, paths_were_alike }
 import ./src/samples { is_dated_sample, is_sample }
 
 pub type Goal = plan.Goal
@@ -48,7 +48,7 @@ pub fn estimate(
     not is_within(failure.report, goal.tolerance) and is_sound(failure.report, goal)
   }
 
-  claim if succeeds and has_no_variance(result) { paths_ended_alike<1>() }
+  claim if succeeds and has_no_variance(result) { paths_were_alike<1>() }
   claim if fails NoVariance { report } {
     has_no_variance(report) and is_within(report, goal.tolerance) and is_sound(report, goal)
   }
@@ -118,7 +118,7 @@ pub fn estimate_system<n, m>(
     not is_within(failure.report, goal.tolerance) and is_sound(failure.report, goal)
   }
 
-  claim if succeeds and has_no_variance(result) { paths_ended_alike<n>() }
+  claim if succeeds and has_no_variance(result) { paths_were_alike<n>() }
   claim if fails NoVariance { report } {
     has_no_variance(report) and is_within(report, goal.tolerance) and is_sound(report, goal)
   }
@@ -128,7 +128,7 @@ pub fn estimate_system<n, m>(
 
   // It makes one run toward the caller's goal, and returns that run's report as it is.
   claim run.to_goal.calls.size == 1
-  claim before run.to_goal(given, _) { identical(given, goal) }
+  claim before run.to_goal(given, _, _) { identical(given, goal) }
   claim if succeeds { last run.to_goal returned found and identical(result, found) }
   claim if fails OutOfBudget(failure) {
     every run.to_goal failed problem { problem is OutOfBudget(found) and identical(failure, found) }
@@ -138,7 +138,7 @@ pub fn estimate_system<n, m>(
     every run.to_goal failed problem { problem is NoVariance(found) and identical(failure, found) }
   }
 
-  run.to_goal(goal, grid => {
+  run.to_goal<n>(goal, 0, (grid, edit _) => {
     // Each sample is of the caller's equation, on the grid that the run asked and paid for.
     claim grid.is_charged(paths.step.calls.size)
     claim is_sample(result, grid, draws(), start, duration, drift, noise, outcome)
@@ -167,7 +167,7 @@ pub fn estimate_with_dates(
     not is_within(failure.report, goal.tolerance) and is_sound(failure.report, goal)
   }
 
-  claim if succeeds and has_no_variance(result) { paths_ended_alike<1>() }
+  claim if succeeds and has_no_variance(result) { paths_were_alike<1>() }
   claim if fails NoVariance { report } {
     has_no_variance(report) and is_within(report, goal.tolerance) and is_sound(report, goal)
   }
@@ -252,7 +252,7 @@ pub fn estimate_system_with_dates<n, m>(
     not is_within(failure.report, goal.tolerance) and is_sound(failure.report, goal)
   }
 
-  claim if succeeds and has_no_variance(result) { paths_ended_alike<n>() }
+  claim if succeeds and has_no_variance(result) { paths_were_alike<n>() }
   claim if fails NoVariance { report } {
     has_no_variance(report) and is_within(report, goal.tolerance) and is_sound(report, goal)
   }
@@ -271,7 +271,7 @@ pub fn estimate_system_with_dates<n, m>(
   // It makes one run toward the caller's goal, from the calendar's steps, and returns that run's
   // report as it is.
   claim run.to_goal.calls.size == 1
-  claim before run.to_goal(given, _) {
+  claim before run.to_goal(given, _, _) {
     last Calendar.new returned made
       and identical(given, Goal { ..goal, coarsest_steps: made.steps })
   }
@@ -286,11 +286,36 @@ pub fn estimate_system_with_dates<n, m>(
   }
 
   calendar = Calendar(duration, dates, goal.coarsest_steps)
-  run.to_goal(Goal { ..goal, coarsest_steps: calendar.steps }, grid => {
-    // Each sample is of the caller's equation, on the grid that the run asked and paid for.
-    claim grid.is_charged(paths.step.calls.size)
-    claim is_dated_sample(result, grid, draws(), start, calendar, drift, noise, action, outcome)
+  run.to_goal<n>(
+    Goal { ..goal, coarsest_steps: calendar.steps },
+    dates.size,
+    (grid, edit trail) => {
+      // Each sample is of the caller's equation, on the grid that the run asked and paid for.
+      claim grid.is_charged(paths.step.calls.size)
+      claim is_dated_sample(
+        result,
+        trail.states,
+        grid,
+        draws(),
+        start,
+        calendar,
+        drift,
+        noise,
+        action,
+        outcome,
+      )
 
-    samples.simulate_with_dates(grid, start, calendar, drift, noise, action, outcome, normal)
-  })
+      samples.simulate_with_dates(
+        grid,
+        start,
+        calendar,
+        drift,
+        noise,
+        action,
+        outcome,
+        normal,
+        edit trail.states,
+      )
+    },
+  )
 }

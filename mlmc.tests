@@ -643,3 +643,55 @@ test "one variable that any one action blows up fails the run at that level" {
     normal: () => 1.0,
   ) fails NotFinite { level } and level == (bad_call + 6) / 12
 }
+
+fn chance_of_fifty(strength: F64) -> Report {
+  var rng = random.new(1)
+  estimate_with_dates(
+    start: 0.0,
+    duration: 1.0,
+    drift: (_, _) => 0.0,
+    noise: (_, _) => strength,
+    dates: [1.0],
+    action: (_, _, x) => if x > 50.0 { 1.0 } else { 0.0 },
+    outcome: x => x,
+    goal: usual,
+    normal: () => rng.normal(),
+  )
+}
+
+test "an action that makes different paths end alike doesn't pass for certainty" {
+  certain = chance_of_fifty(0.0)
+  expect certain.estimate == 0.0 and certain.steps == 40_000
+  expect chance_of_fifty(1.0) fails NoVariance { report } and report == certain
+}
+
+// Two samples each of 2, 4 and 8 steps draw 28 numbers. Each date wipes the state, so a path
+// reaches it at the sum of one period's draws. One draw is raised and one lowered, if it's in
+// range.
+test "samples that all agree are refused just when a level's paths reached a date apart" {
+  (up, down) = (each(0..=28), each(0..=28))
+  var draws = List.filled_by(28, i => 1 + Int(i == up) - Int(i == down))
+  var used = 0, have_varied = false
+  for steps in [1, 2, 4] {
+    sums = List.filled_by(4, period => draws[used + period * steps..][..steps].sum())
+    if sums[..2] != sums[2..] { have_varied = true }
+    used += 4 * steps
+  }
+
+  var is_refused = false
+  _ = estimate_system_with_dates(
+    start: [0.0; 2],
+    duration: 8.0,
+    drift: (_, _) => [0.0; 2],
+    noise: (_, _) => [[0.0], [1.0]],
+    dates: [4.0, 8.0],
+    action: (_, _, _) => [0.0; 2],
+    outcome: [x, _] => x,
+    goal: Goal { ..usual, coarsest_steps: 2, pilot_samples: 2 },
+    normal: () => F64(draws.remove(0)),
+  ) catch NoVariance(_) {
+    is_refused = true
+  }
+
+  expect is_refused == have_varied
+}

@@ -57,7 +57,7 @@ fn next_of(edit numbers: List<F64>) -> F64 { numbers.pop() else 0.0 }
 pub fn sample_without_allocating(edit ladder: Ladder<2>, level: Int, count: Int, start: [F64; 2]) {
   claim never allocates
 
-  ladder.sample(level, count, grid => {
+  ladder.sample(level, count, (grid, edit _) => {
     samples.simulate(grid, start, 1.0, (_, x) => x, (_, x) => [x, x], x => x[0], () => 1.0)
   })
 }

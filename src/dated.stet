@@ -1,10 +1,11 @@
 // Takes paths through a calendar: across each period, and acting on the dates between them.
 
 import ./calendar { Calendar }
-import ./euler { acted, coarse_reached, has_draws_for, reached }
+import ./euler { acted, coarse_reached, has_draws_for, is_trail, reached }
 import ./paths { Matrix, Pair, Position, draws, starting_at }
 
-// Returns where one path ends. It takes `splits` steps for each one of level 0.
+// Returns where one path ends. It takes `splits` steps for each one of level 0. `trail`
+// gets the state in which it reached each date.
 pub fn single<n, m>(
   start: [F64; n],
   calendar: Calendar,
@@ -13,8 +14,9 @@ pub fn single<n, m>(
   noise: fn(F64, [F64; n]) -> Matrix<n, m>,
   action: fn(Int, F64, [F64; n]) -> [F64; n],
   normal: fn() -> F64,
+  edit trail: [[F64; n]],
 ) -> [F64; n] {
-  require splits >= 1
+  require splits >= 1, trail.size == calendar.date_count()
 
   claim paths.step.calls.size == calendar.steps * splits
   claim has_draws_for<m>(draws(), calendar.periods, splits)
@@ -23,9 +25,15 @@ pub fn single<n, m>(
     reached(start, calendar.periods, splits, draws(), drift, noise, action).state,
   )
 
+  claim is_trail(trail, start, calendar.periods, splits, draws(), drift, noise, action)
+
   var at = starting_at(start)
   for index, period in calendar.periods {
-    if index > 0 { at = stop(at, index - 1, period.start, action) }
+    if index > 0 {
+      trail[index - 1] = at.state
+      at = stop(at, index - 1, period.start, action)
+    }
+
     at = paths.single(at, period.split(splits), drift, noise, normal)
   }
 
@@ -33,7 +41,7 @@ pub fn single<n, m>(
 }
 
 // Returns where two paths end. The coarse one takes `splits` steps for each one of level 0, and the
-// fine one twice as many.
+// fine one twice as many. `trail` is the fine one's.
 pub fn pair<n, m>(
   start: [F64; n],
   calendar: Calendar,
@@ -42,8 +50,9 @@ pub fn pair<n, m>(
   noise: fn(F64, [F64; n]) -> Matrix<n, m>,
   action: fn(Int, F64, [F64; n]) -> [F64; n],
   normal: fn() -> F64,
+  edit trail: [[F64; n]],
 ) -> Pair<[F64; n]> {
-  require splits >= 1
+  require splits >= 1, trail.size == calendar.date_count()
 
   claim paths.step.calls.size == 3 * calendar.steps * splits
 
@@ -59,9 +68,12 @@ pub fn pair<n, m>(
     coarse_reached(start, calendar.periods, splits, draws(), drift, noise, action).state,
   )
 
+  claim is_trail(trail, start, calendar.periods, 2 * splits, draws(), drift, noise, action)
+
   var at = Pair { fine: starting_at(start), coarse: starting_at(start) }
   for index, period in calendar.periods {
     if index > 0 {
+      trail[index - 1] = at.fine.state
       at.fine = stop(at.fine, index - 1, period.start, action)
       at.coarse = stop(at.coarse, index - 1, period.start, action)
     }

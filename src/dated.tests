@@ -1,6 +1,6 @@
 // The coarse steps have lengths of 2 and 8, so a draw of z is a dW of z and then of 2z.
 test "each path of a pair acts on its own state, as worked by hand" {
-  var draws: List<F64> = [1.0, 2.0, 0.5, -0.25], seen = List<(Int, F64, F64)>()
+  var draws: List<F64> = [1.0, 2.0, 0.5, -0.25], seen = List<(Int, F64, F64)>(), trail = [[0.0]]
   ends = pair(
     start: [1.0],
     calendar: Calendar(10.0, [2.0], 1),
@@ -12,12 +12,13 @@ test "each path of a pair acts on its own state, as worked by hand" {
       [10.0 * x]
     },
     normal: () => draws.remove(0),
+    trail: edit trail,
   )
 
   expect seen == [(0, 2.0, 2.0 + 1.0 + 2.0 * 2.0), (0, 2.0, 1.0 + 3.0)]
   expect ends.fine == [148.0 + 6.0 * 4.0 + 148.0 * -0.5]
   expect ends.coarse == [40.0 + 2.0 * 8.0 + 40.0 * 0.5]
-  expect draws.is_empty()
+  expect trail == [[7.0]] and draws.is_empty()
 }
 
 // The floats near 1e12 are 0.00012 apart, and a variable gains 0.00005 between dates.
@@ -25,8 +26,19 @@ test "on every path, only the variable that an action changes loses its remainde
   changed = each(0, 1)
   calendar = Calendar(1.0, List.filled_by(1000, k => F64(k + 1) / 1000.0), 4)
   start = [1e12; 2]
-  alone = single(start, calendar, 1, creep, calm, (k, _, x) => nudge(k, x, changed), () => 0.0)
-  ends = pair(start, calendar, 1, creep, calm, (k, _, x) => nudge(k, x, changed), () => 0.0)
+  var trail = List.filled(1000, start)
+  alone = single(
+    start,
+    calendar,
+    1,
+    creep,
+    calm,
+    (k, _, x) => nudge(k, x, changed),
+    () => 0.0,
+    edit trail,
+  )
+  ends =
+    pair(start, calendar, 1, creep, calm, (k, _, x) => nudge(k, x, changed), () => 0.0, edit trail)
   for end in [alone, ends.fine, ends.coarse] {
     expect end[changed] == 1e12 and end[1 - changed] == 1e12 + 0.05
   }

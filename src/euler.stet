@@ -174,6 +174,27 @@ pub spec fn coarse_reached<n, m>(
   coarse_path_end(from, finer(period, splits), draws[used..], drift, noise)
 }
 
+// Says that `trail` has the state in which a path reached each date.
+pub spec fn is_trail<n, m>(
+  trail: [[F64; n]],
+  start: [F64; n],
+  periods: [Period],
+  splits: Int,
+  draws: [F64],
+  drift: fn(F64, [F64; n]) -> [F64; n],
+  noise: fn(F64, [F64; n]) -> [[F64; m]; n],
+  action: fn(Int, F64, [F64; n]) -> [F64; n],
+) -> Bool {
+  require splits >= 1, periods.size <= Int.max_value(), has_draws_for<m>(draws, periods, splits)
+
+  if periods.size <= 1 { return trail.size == 0 }
+  state = trail.last() else return false
+  earlier = periods[..periods.size - 1]
+  used = draws[..m * steps_in(earlier, splits)]
+  identical(state, reached(start, earlier, splits, used, drift, noise, action).state)
+    and is_trail(trail[..trail.size - 1], start, earlier, splits, used, drift, noise, action)
+}
+
 pub spec fn steps_in(periods: [Period], splits: Int) -> Int {
   periods.sum(period => period.steps) * splits
 }

@@ -1,6 +1,6 @@
 // The levels of a run, their samples, and the budget that pays for them.
 
-import ./ends { Ends }
+import ./ends { Arrivals, Ends, Trail }
 import ./moments { Moments }
 
 pub type Steps = Int where it >= 1
@@ -45,15 +45,20 @@ pub type Rung<n> {
   pub readonly cost: Steps,
   pub readonly moments: Moments,
   pub readonly ends: Ends<n> = :unseen,
+  pub readonly arrivals: Arrivals<n>,
 }
   claim @grid.is_charged(@cost)
 
-fn Rung.new(grid: Grid) -> Rung<n> { Rung { grid, cost: grid.cost(), moments: Moments.new() } }
+fn Rung.new(grid: Grid, date_count: Size) -> Rung<n> {
+  Rung { grid, cost: grid.cost(), moments: Moments.new(), arrivals: Arrivals.new(date_count) }
+}
 
 pub type Ladder<n> {
   pub readonly budget: Int,
   pub readonly steps: Int = 0,
   pub readonly rungs: List<Rung<n>>,
+  // Each sample writes its path's trail here, so it needn't allocate.
+  trail: Trail<n>,
 } where rungs.size >= 1
   claim 0 <= @steps <= @budget
   claim @steps == @rungs.sum(rung => rung.moments.count * rung.cost)
@@ -79,28 +84,38 @@ pub NotFinite is Shown {
   }
 }
 
-pub fn Ladder.new(coarsest_steps: Steps, budget: Int) -> Ladder<n> {
+pub fn Ladder.new(coarsest_steps: Steps, budget: Int, date_count: Size = 0) -> Ladder<n> {
   require budget >= 0
 
-  Ladder { budget, rungs: [Rung.new(:single(coarsest_steps))] }
+  Ladder {
+    budget,
+    rungs: [Rung.new(:single(coarsest_steps), date_count)],
+    trail: Trail { states: List.filled(date_count, [0.0; n]) },
+  }
 }
 
 pub fn Ladder.steps_left(self) -> Int { @budget - @steps }
 
-// Returns true if, at some level, two samples' paths ended in different states.
-pub fn Ladder.have_paths_varied(self) -> Bool { @rungs.any(rung => rung.ends is :varied) }
+// Returns true if, at some level, two samples' paths ended or reached a date in different states.
+pub fn Ladder.have_paths_varied(self) -> Bool {
+  @rungs.any(rung => rung.ends is :varied or rung.arrivals.have_varied())
+}
 
-// Each sample that a call has drawn so far is in its level's record of where the paths ended.
+// Each sample that a call has drawn so far is in its level's record of where the paths went.
 pub spec fn Ladder.has_noted_the_ends(self) -> Bool {
-  every draw_sample<n>(grid, _) returned sample {
-    any rung in @rungs { rung.grid == grid and rung.ends.allows(sample.end) }
+  every draw_sample<n>(grid, reached, _) returned sample {
+    any rung in @rungs {
+      rung.grid == grid and rung.ends.allows(sample.end) and rung.arrivals.allows(reached)
+    }
   }
 }
 
-// No level has forgotten where its earlier paths ended.
+// No level has forgotten where its earlier paths went.
 pub spec fn Ladder.remembers(self, earlier: Ladder<n>) -> Bool {
   @rungs.size == earlier.rungs.size and every i, rung in earlier.rungs {
-    @rungs[i].grid == rung.grid and @rungs[i].ends.follows(rung.ends)
+    @rungs[i].grid == rung.grid
+      and @rungs[i].ends.follows(rung.ends)
+      and @rungs[i].arrivals.follows(rung.arrivals)
   }
 }
 
@@ -114,11 +129,16 @@ pub fn Ladder.add_level(edit self) {
   claim @rungs[@rungs.size - 1].cost == 3 * (old @rungs)[@rungs.size - 2].grid.fine_steps()
 
   finest = @rungs[@rungs.size - 1].grid
-  @rungs.push(Rung.new(:pair(finest.fine_steps())))
+  @rungs.push(Rung.new(:pair(finest.fine_steps()), @trail.states.size))
 }
 
 // Adds `wanted` samples to a level, or as many as the budget has room for.
-pub fn Ladder.sample(edit self, level: Int, wanted: Int, simulate: fn(Grid) -> Sample<n>) {
+pub fn Ladder.sample(
+  edit self,
+  level: Int,
+  wanted: Int,
+  simulate: fn(Grid, edit Trail<n>) -> Sample<n>,
+) {
   require 0 <= level < @rungs.size, wanted >= 0
 
   // How many samples are kept doesn't depend on their values.
@@ -130,7 +150,7 @@ pub fn Ladder.sample(edit self, level: Int, wanted: Int, simulate: fn(Grid) -> S
   }
 
   // The samples are of this level's grid, and all go into its average and no other.
-  claim before draw_sample(grid, _) { grid == rung.grid }
+  claim before draw_sample(grid, _, _) { grid == rung.grid }
   claim if succeeds {
     identical(@rungs[level].moments, rung.moments.plus_all(drawn<n>()))
   }
@@ -139,6 +159,7 @@ pub fn Ladder.sample(edit self, level: Int, wanted: Int, simulate: fn(Grid) -> S
     ..rung,
     moments: @rungs[level].moments,
     ends: @rungs[level].ends,
+    arrivals: @rungs[level].arrivals,
   }))
 
   claim if succeeds { @has_noted_the_ends() and @remembers(old self) }
@@ -156,61 +177,83 @@ pub fn Ladder.sample(edit self, level: Int, wanted: Int, simulate: fn(Grid) -> S
 
   cost = @rungs[level].cost
   count = min(wanted, @steps_left() / cost)
-  grown = with_samples(@rungs[level], count, simulate) else fail NotFinite { level }
-  @rungs[level].moments = grown.moments
-  @rungs[level].ends = grown.ends
+  if not @rungs[level].add_samples(count, edit @trail, simulate) { fail NotFinite { level } }
   @steps += count * cost
 }
 
-// Returns none at the first sample that can't be averaged. Going on without it would bias the mean.
-fn with_samples<n>(rung: Rung<n>, count: Int, simulate: fn(Grid) -> Sample<n>) -> Rung<n>? {
+// Returns false at the first sample that can't be averaged. Going on without it would bias the
+// mean.
+fn Rung.add_samples(
+  edit self,
+  count: Int,
+  edit trail: Trail<n>,
+  simulate: fn(Grid, edit Trail<n>) -> Sample<n>,
+) -> Bool {
   require count >= 0
 
-  claim if result is some(grown) {
-    grown.moments.count == rung.moments.count + count
+  spec rung = old self
+
+  claim if result {
+    @moments.count == rung.moments.count + count
       and draw_sample.calls.size == count
-      and identical(grown.moments, rung.moments.plus_all(drawn<n>()))
+      and identical(@moments, rung.moments.plus_all(drawn<n>()))
       and every draw_sample<n> returned sample { sample.value.is_finite() }
   } else {
     not rung.moments.plus_all(drawn<n>()).is_finite()
   }
 
-  claim if result is some(grown) {
-    grown.ends.follows(rung.ends) and every draw_sample<n>(grid, _) returned sample {
-      grid == rung.grid and grown.ends.allows(sample.end)
-    }
+  claim if result {
+    @ends.follows(rung.ends)
+      and @arrivals.follows(rung.arrivals)
+      and every draw_sample<n>(grid, reached, _) returned sample {
+        grid == rung.grid and @ends.allows(sample.end) and @arrivals.allows(reached)
+      }
   }
 
   claim before Moments.add(_, value) {
     last draw_sample<n> returned sample and identical(sample.value, value)
   }
 
-  var moments = rung.moments, ends = rung.ends
+  var moments = @moments, ends = @ends
   for _ in 0..count {
     invariant identical(moments, rung.moments.plus_all(drawn<n>()))
-    invariant ends.follows(rung.ends)
-    invariant every draw_sample<n>(grid, _) returned sample {
-      grid == rung.grid and ends.allows(sample.end)
+    invariant ends.follows(rung.ends) and @arrivals.follows(rung.arrivals)
+    invariant every draw_sample<n>(grid, reached, _) returned sample {
+      grid == rung.grid and ends.allows(sample.end) and @arrivals.allows(reached)
     }
 
     spec earlier = drawn<n>()
-    sample = draw_sample(rung.grid, simulate)
+    sample = draw_sample(@grid, edit trail, simulate)
     moments.add(sample.value)
     ends = ends.plus(sample.end)
+    @arrivals.add(trail)
     prove identical(drawn<n>()[..earlier.size], earlier)
-    if not moments.is_finite() { return none }
+    if not moments.is_finite() { return false }
   }
 
-  Rung { ..rung, moments, ends }
+  @moments = moments
+  @ends = ends
+  true
 }
 
 // Every sample is drawn here, so that claims can count them.
-internal fn draw_sample<n>(grid: Grid, simulate: fn(Grid) -> Sample<n>) -> Sample<n> {
-  simulate(grid)
+internal fn draw_sample<n>(
+  grid: Grid,
+  edit trail: Trail<n>,
+  simulate: fn(Grid, edit Trail<n>) -> Sample<n>,
+) -> Sample<n> {
+  simulate(grid, edit trail)
 }
 
-pub proof fn draw_sample_changes_nothing<n>(grid: Grid, simulate: fn(Grid) -> Sample<n>) {
-  claim identical(draw_sample(grid, simulate), simulate(grid))
+// A claim can't make a call that edits its argument, so this makes it.
+pub fn draw_sample_changes_nothing<n>(
+  grid: Grid,
+  edit trail: Trail<n>,
+  simulate: fn(Grid) -> Sample<n>,
+) -> Sample<n> {
+  claim identical(result, simulate(grid)) and identical(trail, old trail)
+
+  draw_sample(grid, edit trail, (given, edit _) => simulate(given))
 }
 
 // The values of the samples that a call has drawn so far, in order.

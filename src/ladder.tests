@@ -10,13 +10,13 @@ test "each level halves the step, and pays for both paths of a pair" {
 
 test "the budget can be spent to its last step, and no further" {
   var ladder = Ladder<1>.new(4, each(12, 15))
-  ladder.sample(0, Int.max_value(), _ => worth(1.0))
+  ladder.sample(0, Int.max_value(), (_, edit _) => worth(1.0))
   expect ladder.steps == 12 and ladder.rungs[0].moments.count == 3
 }
 
 test "an outlier counts like any other sample" {
   var ladder = Ladder<1>.new(1, 10), values: List<F64> = [0.0, 0.0, 0.0, 4e100]
-  ladder.sample(0, 4, _ => worth(values.remove(0)))
+  ladder.sample(0, 4, (_, edit _) => worth(values.remove(0)))
   expect ladder.rungs[0].moments.mean == 1e100
 }
 
@@ -24,7 +24,7 @@ test "a sample that can't be averaged stops the work at once" {
   var ladder = Ladder<1>.new(1, 1000)
   var values: List<F64> = [1.0, each(F64.nan(), F64.infinity(), 1e200), 2.0]
   ladder.add_level()
-  expect ladder.sample(1, 3, _ => worth(values.remove(0))) fails NotFinite { level: 1 }
+  expect ladder.sample(1, 3, (_, edit _) => worth(values.remove(0))) fails NotFinite { level: 1 }
   expect values == [2.0]
 }
 
@@ -32,10 +32,10 @@ test "each level remembers where its own paths ended, from one round to the next
   var ladder = Ladder<1>.new(1, 1000)
   ladder.add_level()
   for level, end in [3.0, 4.0] {
-    ladder.sample(level, 2, _ => Sample { value: 0.0, end: [end] })
+    ladder.sample(level, 2, (_, edit _) => Sample { value: 0.0, end: [end] })
   }
 
-  ladder.sample(1, 2, _ => Sample { value: 0.0, end: [3.0] })
+  ladder.sample(1, 2, (_, edit _) => Sample { value: 0.0, end: [3.0] })
   expect ladder.rungs[0].ends == :all_at([3.0]) and ladder.rungs[1].ends == :varied
 }
 
@@ -54,7 +54,7 @@ test "it agrees with paying for one sample at a time" (budget: u16, actions: Act
       }
       :sample(pick, wanted) => {
         index = Int(pick) % costs.size
-        ladder.sample(index, wanted, grid => {
+        ladder.sample(index, wanted, (grid, edit _) => {
           simulated += grid.cost()
           worth(1.0)
         })

@@ -5,7 +5,7 @@ fn ladder_of(samples: [[F64; 2]]) -> Ladder<1> {
   var ladder = Ladder<1>.new(1, Int.max_value())
   for level, two in samples {
     if level > 0 { ladder.add_level() }
-    for value in two { ladder.sample(level, 1, _ => worth(value)) }
+    for value in two { ladder.sample(level, 1, (_, edit _) => worth(value)) }
   }
 
   ladder

@@ -1,5 +1,6 @@
 // Takes a run from its pilot samples to its report.
 
+import ./ends { Trail }
 import ./ladder { Grid, Ladder, NotFinite, Sample, draw_sample }
 import ./plan { Count, Goal, next_move }
 import ./report { Report, overflowing_level, summarize }
@@ -39,8 +40,13 @@ pub NoVariance is Shown {
   }
 }
 
-// Each call of `simulate` returns a new sample of the level that has that grid.
-pub fn to_goal<n>(goal: Goal, simulate: fn(Grid) -> Sample<n>) -> Report {
+// Each call of `simulate` returns a new sample of the level that has that grid. It also writes
+// down the state in which that sample's path reached each date.
+pub fn to_goal<n>(
+  goal: Goal,
+  date_count: Size,
+  simulate: fn(Grid, edit Trail<n>) -> Sample<n>,
+) -> Report {
   claim terminates
   claim if succeeds { is_within(result, goal.tolerance) and is_sound(result, goal) }
 
@@ -49,7 +55,7 @@ pub fn to_goal<n>(goal: Goal, simulate: fn(Grid) -> Sample<n>) -> Report {
   }
 
   // A run whose samples all agreed only succeeds if its paths did too.
-  claim if succeeds and has_no_variance(result) { paths_ended_alike<n>() }
+  claim if succeeds and has_no_variance(result) { paths_were_alike<n>() }
   claim if fails NoVariance { report } {
     has_no_variance(report) and is_within(report, goal.tolerance) and is_sound(report, goal)
   }
@@ -73,7 +79,7 @@ pub fn to_goal<n>(goal: Goal, simulate: fn(Grid) -> Sample<n>) -> Report {
     last summarize<n> returned found and identical(report, found)
   }
 
-  var ladder = pilot(goal, simulate)
+  var ladder = pilot(goal, date_count, simulate)
   loop {
     invariant draw_sample.calls.size == ladder.samples()
     invariant every rung in ladder.rungs { rung.moments.count >= goal.pilot_samples }
@@ -95,7 +101,7 @@ pub fn to_goal<n>(goal: Goal, simulate: fn(Grid) -> Sample<n>) -> Report {
       :finish => {
         is_flat = report.levels.all(level => level.variance == 0.0)
         if is_flat and ladder.have_paths_varied() { fail NoVariance { report } }
-        prove if is_flat { paths_ended_alike<n>() }
+        prove if is_flat { paths_were_alike<n>() }
         return report
       }
       :give_up => fail OutOfBudget { report }
@@ -106,7 +112,11 @@ pub fn to_goal<n>(goal: Goal, simulate: fn(Grid) -> Sample<n>) -> Report {
   }
 }
 
-fn pilot<n>(goal: Goal, simulate: fn(Grid) -> Sample<n>) -> Ladder<n> {
+fn pilot<n>(
+  goal: Goal,
+  date_count: Size,
+  simulate: fn(Grid, edit Trail<n>) -> Sample<n>,
+) -> Ladder<n> {
   claim (fails BudgetTooSmall) == (goal.budget < 10 * goal.coarsest_steps * goal.pilot_samples)
   claim if succeeds {
     result.budget == goal.budget
@@ -121,7 +131,7 @@ fn pilot<n>(goal: Goal, simulate: fn(Grid) -> Sample<n>) -> Ladder<n> {
   room = goal.budget / first_levels_cost / goal.coarsest_steps
   if room < goal.pilot_samples { fail BudgetTooSmall {} }
 
-  var ladder = Ladder<n>.new(goal.coarsest_steps, goal.budget)
+  var ladder = Ladder<n>.new(goal.coarsest_steps, goal.budget, date_count)
   for _ in 1..first_levels { ladder.add_level() }
   sample_levels(edit ladder, [goal.pilot_samples; first_levels], simulate)
 
@@ -139,7 +149,11 @@ fn pilot<n>(goal: Goal, simulate: fn(Grid) -> Sample<n>) -> Ladder<n> {
 }
 
 // Adds so many samples to each level, or as many as the budget has room for.
-fn sample_levels<n>(edit ladder: Ladder<n>, counts: [Count], simulate: fn(Grid) -> Sample<n>) {
+fn sample_levels<n>(
+  edit ladder: Ladder<n>,
+  counts: [Count],
+  simulate: fn(Grid, edit Trail<n>) -> Sample<n>,
+) {
   require counts.size == ladder.rungs.size
 
   spec was = old ladder
@@ -180,11 +194,12 @@ pub spec fn has_no_variance(report: Report) -> Bool {
   every level in report.levels { level.variance == 0.0 }
 }
 
-// Any two samples that were drawn for the same level ended in the same state.
-pub spec fn paths_ended_alike<n>() -> Bool {
-  every draw_sample<n>(grid, _) returned sample {
-    every draw_sample<n>(other_grid, _) returned other {
-      grid != other_grid or sample.end == other.end
+// Any two samples that were drawn for the same level reached each date in the same state, and ended
+// in the same state.
+pub spec fn paths_were_alike<n>() -> Bool {
+  every draw_sample<n>(grid, trail, _) returned sample {
+    every draw_sample<n>(other_grid, other_trail, _) returned other {
+      grid != other_grid or sample.end == other.end and trail == other_trail
     }
   }
 }

@@ -3,7 +3,7 @@ import ./helpers { worth }
 
 // Makes a run whose paths all end alike, from just its samples' values.
 fn run_with(goal: Goal, value_of: fn(Grid) -> F64) -> Report {
-  to_goal(goal, grid => worth(value_of(grid)))
+  to_goal<1>(goal, 0, (grid, edit _) => worth(value_of(grid)))
 }
 
 // Samples a made-up process, whose paths of n steps have a mean outcome of `bias / n`.
@@ -57,7 +57,7 @@ test "every level gets the whole of a large pilot, even one that's added later" 
 test "paths that vary at an added level count, but only in a run that would have succeeded" {
   (budget, tolerance) = each((1_000_000, 0.05), (88_000, 0.01))
   var rng = random.new(1)
-  _ = to_goal(Goal { tolerance, budget }, grid => Sample {
+  _ = to_goal<1>(Goal { tolerance, budget }, 0, (grid, edit _) => Sample {
     value: sample_of(grid, 1.0, 0.0, edit rng),
     end: [if grid.fine_steps() == 32 { rng.normal() } else { 0.0 }],
   }) catch failure {
@@ -73,10 +73,18 @@ test "paths that vary at an added level count, but only in a run that would have
   panic("the run succeeded")
 }
 
+test "paths that reach a date apart count at an added level too" {
+  var rng = random.new(1)
+  expect to_goal<1>(Goal { tolerance: 0.05, budget: 1_000_000 }, 1, (grid, edit trail) => {
+    trail.states[0] = [if grid.fine_steps() == 32 { rng.normal() } else { 0.0 }]
+    worth(sample_of(grid, 1.0, 0.0, edit rng))
+  }) fails NoVariance { report } and report.levels.size == 4
+}
+
 // Divided by its samples, this variance underflows, and so the sampling error is 0.
 test "the least variance is enough for a run to succeed" {
   var end = 0.0
-  report = to_goal(Goal { tolerance: 1.0, budget: 40_000 }, _ => {
+  report = to_goal<1>(Goal { tolerance: 1.0, budget: 40_000 }, 0, (_, edit _) => {
     end += 1.0
     Sample { value: if end == 1.0 { 1e-160 } else { 0.0 }, end: [end] }
   })

@@ -3,7 +3,7 @@
 import ./calendar { Calendar, Period }
 import ./dated
 import ./euler {
-  coarse_path_end, coarse_reached, has_draws_for, origin, path_end, reached, undated,
+  coarse_path_end, coarse_reached, has_draws_for, is_trail, origin, path_end, reached, undated,
 }
 import ./ladder { Grid, Sample }
 import ./paths { Matrix, Pair }
@@ -37,6 +37,7 @@ pub fn simulate<n, m>(
   }
 }
 
+// `trail` gets the state in which the single or fine path reached each date.
 pub fn simulate_with_dates<n, m>(
   grid: Grid,
   start: [F64; n],
@@ -46,17 +47,27 @@ pub fn simulate_with_dates<n, m>(
   action: fn(Int, F64, [F64; n]) -> [F64; n],
   outcome: fn([F64; n]) -> F64,
   normal: fn() -> F64,
+  edit trail: [[F64; n]],
 ) -> Sample<n> {
   claim grid.is_charged(paths.step.calls.size)
 
   match grid {
     :single(steps) => {
-      end = dated.single(start, calendar, calendar.splits_for(steps), drift, noise, action, normal)
+      end = dated.single(
+        start,
+        calendar,
+        calendar.splits_for(steps),
+        drift,
+        noise,
+        action,
+        normal,
+        edit trail,
+      )
       Sample { value: score(end, outcome), end }
     }
     :pair(coarse_steps) => {
       splits = calendar.splits_for(coarse_steps)
-      ends = dated.pair(start, calendar, splits, drift, noise, action, normal)
+      ends = dated.pair(start, calendar, splits, drift, noise, action, normal, edit trail)
       Sample { value: score(ends.fine, outcome) - score(ends.coarse, outcome), end: ends.fine }
     }
   }
@@ -101,6 +112,7 @@ pub spec fn is_sample<n, m>(
 // The same, for paths that act on a calendar's dates.
 pub spec fn is_dated_sample<n, m>(
   sample: Sample<n>,
+  trail: [[F64; n]],
   grid: Grid,
   normals: [F64],
   start: [F64; n],
@@ -116,7 +128,9 @@ pub spec fn is_dated_sample<n, m>(
       splits = steps / calendar.steps
       if splits < 1 or not has_draws_for<m>(normals, periods, splits) { return false }
       end = reached(start, periods, splits, normals, drift, noise, action).state
-      identical(sample.value, score_of(end, outcome)) and identical(sample.end, end)
+      identical(sample.value, score_of(end, outcome))
+        and identical(sample.end, end)
+        and is_trail(trail, start, periods, splits, normals, drift, noise, action)
     }
     :pair(steps) => {
       splits = steps / calendar.steps
@@ -125,6 +139,7 @@ pub spec fn is_dated_sample<n, m>(
       coarse = coarse_reached(start, periods, splits, normals, drift, noise, action).state
       identical(sample.value, score_of(fine, outcome) - score_of(coarse, outcome))
         and identical(sample.end, fine)
+        and is_trail(trail, start, periods, 2 * splits, normals, drift, noise, action)
     }
   }
 }

@@ -183,7 +183,8 @@ pub fn Ladder.sample(
 
 // Returns false at the first sample that can't be averaged. Going on without it would bias the
 // mean.
-fn Rung.add_samples(
+// All the paths are inlined here, and would be slower without the instructions that `simd` allows.
+simd fn Rung.add_samples(
   edit self,
   count: Int,
   edit trail: Trail<n>,

@@ -695,3 +695,74 @@ test "samples that all agree are refused just when a level's paths reached a dat
 
   expect is_refused == have_varied
 }
+
+// A date in tenths of the duration, and then up to three floats later.
+data Mark { tenths: Tenths, nudges: Nudges }
+type Tenths = Int where 0 <= it <= 10
+type Nudges = Int where 0 <= it <= 3
+
+fn dates_at(marks: [Mark], duration: F64) -> List<F64> {
+  var dates = marks.map(mark => {
+    var date = F64(mark.tenths) / 10.0 * duration
+    for _ in 0..mark.nudges { date = date.nextafter(duration) }
+    date
+  })
+
+  dates.sort_by(date => date)
+  dates.dedup()
+  dates
+}
+
+// Each path has a clock and counts its actions, so every call can check where that path has got to.
+test "no step crosses a date, and every path acts on each one once, in order" (
+  marks: List<Mark>,
+  extra_steps: Tenths,
+  seed: u32,
+) {
+  duration = each(0.7, 3e9)
+  dates = dates_at(marks, duration)
+  var rng = random.new(seed), steps = 0, actions = 0, outcomes = 0, numbers = 0
+  goal = Goal { tolerance: 1e-9, budget: 5000, coarsest_steps: extra_steps + 1, pilot_samples: 2 }
+  found = estimate_system_with_dates(
+    start: [0.0; 3],
+    duration: duration,
+    drift: (time, [clock, count, _]) => {
+      steps += 1
+      expect F64(dates.count(date => date <= time)) == count
+      expect clock.is_near(time, 1e-15 * duration)
+      [1.0, 0.0, time / duration / duration]
+    },
+    noise: (_, _) => [[0.0], [0.0], [0.1 / duration.sqrt()]],
+    dates: dates,
+    action: (index, date, [clock, count, x]) => {
+      actions += 1
+      expect F64(index) == count and date == dates[index]
+      expect clock.is_near(date, 1e-15 * duration)
+      [clock, count + 1.0, x]
+    },
+    outcome: [clock, count, x] => {
+      outcomes += 1
+      expect count == F64(dates.size) and clock.is_near(duration, 1e-15 * duration)
+      x
+    },
+    goal: goal,
+    normal: () => {
+      numbers += 1
+      rng.normal()
+    },
+  ) catch OutOfBudget(failure) {
+    failure.report
+  }
+
+  expect steps == found.steps and steps <= goal.budget and actions == outcomes * dates.size
+  expect outcomes == 2 * found.levels.sum(level => level.samples) - found.levels[0].samples
+  expect numbers == found.levels.sum(level => level.samples * level.steps_per_path)
+}
+
+// This is README.md's remedy for a jump at a set time.
+test "a jump is measured rightly if there's a date on it" {
+  stop = F64(each(0..=100)) / 100.0
+  goal = Goal { ..usual, pilot_samples: 2 }
+  distance = noiseless(0.0, time => until(stop, 1.0, time), [stop], unchanged, goal)
+  expect distance.estimate.is_near(stop, 1e-12)
+}

@@ -1,3 +1,5 @@
+import random
+
 // The coarse steps have lengths of 2 and 8, so a draw of z is a dW of z and then of 2z.
 test "each path of a pair acts on its own state, as worked by hand" {
   var draws: List<F64> = [1.0, 2.0, 0.5, -0.25], seen = List<(Int, F64, F64)>(), trail = [[0.0]]
@@ -19,6 +21,36 @@ test "each path of a pair acts on its own state, as worked by hand" {
   expect ends.fine == [148.0 + 6.0 * 4.0 + 148.0 * -0.5]
   expect ends.coarse == [40.0 + 2.0 * 8.0 + 40.0 * 0.5]
   expect trail == [[7.0]] and draws.is_empty()
+}
+
+// Even a change in the last digit of a step's time would show in this drift.
+fn jagged(time: F64, x: [F64; 2]) -> [F64; 2] { [F64(time.bits() % 7), -x[0].sin()] }
+fn shake(time: F64, x: [F64; 2]) -> Matrix<2, 2> { [[x[1].cos(), 0.3], [time, 0.2 * x[0]]] }
+fn turn(index: Int, date: F64, x: [F64; 2]) -> [F64; 2] { [x[1] + date, x[0] - F64(index)] }
+
+test "a pair is two single paths, the coarse one with the noise summed in pairs" (seed: u32) {
+  splits = each(1, 2, 8)
+  var rng = random.new(seed)
+  dates = List.filled_by(each(1, 5), _ => 1.5 * rng.float()).sorted()
+  calendar = Calendar(1.5, dates, 7)
+  var numbers = List.filled_by(4 * splits * calendar.steps, _ => rng.normal())
+
+  // They're used by the pair, then by a fine path alone, and then summed for a coarse one.
+  numbers = numbers + numbers
+  for four in (copy numbers[..numbers.size / 2]).chunks(4) {
+    numbers.extend([(four[0] + four[2]) / 2.0.sqrt(), (four[1] + four[3]) / 2.0.sqrt()])
+  }
+
+  start = [1.0, -1.0]
+  var trail = List.filled(dates.size, start), alone = List.filled(dates.size, start)
+  ends = pair(start, calendar, splits, jagged, shake, turn, () => numbers.remove(0), edit trail)
+  fine =
+    single(start, calendar, 2 * splits, jagged, shake, turn, () => numbers.remove(0), edit alone)
+  expect ends.fine == fine and trail == alone
+
+  coarse = single(start, calendar, splits, jagged, shake, turn, () => numbers.remove(0), edit alone)
+  for i in 0..2 { expect ends.coarse[i].is_near(coarse[i], 1e-11) }
+  expect numbers.is_empty()
 }
 
 // The floats near 1e12 are 0.00012 apart, and a variable gains 0.00005 between dates.

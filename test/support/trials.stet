@@ -7,7 +7,7 @@ import random { Rng }
 const runs = 200
 
 // A root mean square over 200 runs is itself uncertain by 5%, so this is three standard deviations.
-const slack = 1.15
+pub const slack = 1.15
 
 // The default goal, with a budget that's never reached.
 pub fn aiming_at(tolerance: Tolerance) -> Goal { Goal { tolerance, budget: 1_000_000_000 } }
@@ -30,7 +30,7 @@ pub fn share(outcome: fn(F64) -> F64, goal: Goal, edit rng: Rng) -> Report {
 // Black and Scholes's d2, for that share.
 pub fn d2(strike: F64) -> F64 { ((100.0 / strike).ln() + 0.03) / 0.2 }
 
-fn root_mean_square(reports: [Report], figure: fn(Report) -> F64) -> F64 {
+pub fn root_mean_square(reports: [Report], figure: fn(Report) -> F64) -> F64 {
   (reports.sum(report => figure(report).powi(2)) / F64(reports.size)).sqrt()
 }
 

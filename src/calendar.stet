@@ -32,6 +32,11 @@ pub fn Calendar.new(duration: F64, dates: [F64], coarsest_steps: Steps) -> Calen
   claim if fails BadDate { index } { is_first_bad_date(index, dates, duration) }
   claim if succeeds { result.is_cut_at(dates, duration) }
   claim if succeeds and dates.is_empty() { result.steps == coarsest_steps }
+  claim if succeeds {
+    every i, date in dates {
+      result.periods[i].steps == 0 or result.periods[i].latest < date
+    }
+  }
 
   var periods = List<Period>(), start = 0.0
   for index, date in dates {

@@ -26,6 +26,8 @@ pub fn single<n, m>(
   normal: fn() -> F64,
 ) -> Position<n> {
   claim step.calls.size == period.steps
+  claim before step(time: time) { not (time > period.latest) }
+  claim if is_finite(result.state) { is_finite(from.state) }
   claim draws().size == m * period.steps
   claim identical(result, path_end(from, period, draws(), drift, noise))
 
@@ -59,10 +61,13 @@ pub fn pair<n, m>(
 ) -> Pair<Position<n>> {
   claim step.calls.size == 3 * period.steps
   claim never uses step except [step_pair]
+  claim before step(time: time) { not (time > period.latest) }
+  claim if is_finite(result.fine.state) { is_finite(from.fine.state) }
+  claim if is_finite(result.coarse.state) { is_finite(from.coarse.state) }
 
   // The fine path is just what `single` would make of the same draws. The coarse one draws nothing,
   // and feels its partner's noise summed in pairs.
-  claim draws().size == m * 2 * period.steps
+  claim draws().size == m * 2 * period.steps and 2 * period.steps <= Int.max_value()
   claim identical(result.fine, path_end(from.fine, finer(period, 2), draws(), drift, noise))
   claim identical(result.coarse, coarse_path_end(from.coarse, period, draws(), drift, noise))
 
@@ -154,6 +159,10 @@ pub proof fn draw_normal_changes_nothing(number: F64) {
 // The normal numbers that a call has drawn so far, in order.
 pub spec fn draws() -> [F64] { draw_normal.calls.map(call => call.result else F64.nan()) }
 
+pub spec fn is_finite<n>(state: [F64; n]) -> Bool {
+  every i in 0..n { state[i].is_finite() }
+}
+
 // This is the step that a budget counts.
 fn step<n, m>(
   at: Position<n>,
@@ -164,6 +173,9 @@ fn step<n, m>(
   noise: fn(F64, [F64; n]) -> Matrix<n, m>,
 ) -> Position<n> {
   claim identical(result, moved(at, drift(time, at.state), dt, noise(time, at.state), dw))
+
+  // No step hides that a path has blown up.
+  claim if is_finite(result.state) { is_finite(at.state) }
 
   rates = drift(time, at.state)
   strengths = noise(time, at.state)

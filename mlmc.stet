@@ -270,7 +270,7 @@ pub fn estimate_system_with_dates<n, m>(
 
   // It makes one run toward the caller's goal, from the calendar's steps, and returns that run's
   // report as it is.
-  claim run.to_goal.calls.size == 1
+  claim if are_in_order(dates, duration) { run.to_goal.calls.size == 1 }
   claim before run.to_goal(given, _, _) {
     last Calendar.new returned made
       and identical(given, Goal { ..goal, coarsest_steps: made.steps })

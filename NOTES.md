@@ -1,7 +1,7 @@
 # Notes
 
 ## Open questions
-None.
+- Rule 6 needs the tolerance to be well above the last digit of the variables. A variable that an action changes goes on from exactly the value returned, so it can lose half its last digit on every such date. Does rule 6 allow for that? It's taken to: the tolerance has to be well above the total of those losses, which more steps don't add to. So a variable near 1e12 that each of a thousand dates changes can lose a gain of 0.05.
 
 ## Rules that must always hold
 1. A coarse path feels the same noise as its fine partner, summed in pairs.

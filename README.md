@@ -49,22 +49,73 @@ Those are the report's fields `estimate`, `sampling_error`, `bias`, `steps` and 
 
 `estimate_system` does the same for an array of variables and several sources of noise. To average something along the path, give it a variable whose drift is that thing. [demo/main.stet](demo/main.stet) has a system, and shows how to carry on when the budget runs out. Build it with `stet build demo/main.stet -o tmp/demo`.
 
+## Dates
+
+`estimate_with_dates` and `estimate_system_with_dates` also take a list of `dates` and an `action`. Every path stops on each date in turn. The action is given the date's index, from 0, its time and the path's state, and returns the state to go on from. Use it for fixings, barriers, dividends or doses.
+
+This option is lost if the price is under 95 at the end of any month. It's worth 7.8309.
+
+```stet
+import numerics/mlmc { Goal }
+import random
+
+fn main() {
+  var rng = random.new(2027)
+  discount = (-0.05).exp()
+  report = mlmc.estimate_system_with_dates(
+    start: [100.0, 1.0],  // The second variable is 1 while the option is alive, and then 0.
+    duration: 1.0,
+    drift: (_, [price, _]) => [0.05 * price, 0.0],
+    noise: (_, [price, _]) => [[0.2 * price], [0.0]],
+    dates: List.filled_by(12, month => F64(month + 1) / 12.0),
+    action: (_, _, [price, alive]) => [price, if price < 95.0 { 0.0 } else { alive }],
+    outcome: [price, alive] => discount * alive * max(price - 100.0, 0.0),
+    goal: Goal { tolerance: 0.05, budget: 100_000_000 },
+    normal: () => rng.normal(),
+  )
+
+  Console.print("{report}")
+}
+```
+
+```text
+estimate        7.83075076074255
+sampling error  3.461e-02
+bias            1.921e-02
+steps           4,909,440
+
+level  steps/path  samples        mean   variance      steps
+    0          12  236,041   7.911e+00  2.020e+02  2,832,492
+    1          24   14,281  -3.896e-02  2.158e+00    514,116
+    2          48   12,716  -3.007e-02  1.682e+00    915,552
+    3          96    4,495  -1.154e-02  2.644e-01    647,280
+```
+
+- **Whatever a path must remember belongs in its variables,** as `alive` does here. Fine and coarse paths take turns to call the action, so anything that it keeps elsewhere mixes them up.
+- **A barrier is watched only on its dates.** A price that dips under it and recovers between two of them goes unnoticed, however fine the steps are.
+- Each date must be from 0 to `duration`, and later than the one before. A path acts after the step that ends on a date and before the next, so a date at 0 acts before the first step, and one at `duration` before the outcome. An empty list gives the report of a run without dates.
+- The dates cut the duration into periods. Level 0 gives each the fewest equal steps, one at least, that are no longer than `duration / coarsest_steps`, to one part in a billion. Each finer level halves every step. So daily dates for thirty years need a budget of 110 million at the default pilot. An action isn't a step, and draws no random number.
+- A step that starts on a date is given exactly that date as its time. So write a jump as `time < date`, and not with `<=`.
+- A variable that an action leaves equal to what it was loses none of its small steps. One that it changes goes on from exactly the value returned, so it can lose up to half its last digit on each such date, and the tolerance has to be well above the total.
+- An action is never given a state that's infinite or NaN.
+
 ## The goal
 
 | Field | Default | Meaning |
 |-|-|-|
 | `tolerance` | | The root mean square error to aim for. Sampling error and bias each get a share of `tolerance / √2`. |
 | `budget` | | The most steps to take, counting both paths of each pair. A step calls `drift` and `noise` once each. |
-| `coarsest_steps` | 4 | The steps in a path of level 0. Each level doubles them. |
+| `coarsest_steps` | 4 | The steps in a path of level 0, which dates can add to. Each level doubles them. |
 | `pilot_samples` | 1000 | The fewest samples that a level is judged by. |
 | `weak_order` | 1 | Bias is taken to shrink as the step size to this power. |
 
 | Failure | When |
 |-|-|
-| `BudgetTooSmall` | The budget is under `10 * coarsest_steps * pilot_samples`, the cost of the first three levels' pilots. |
+| `BadDate { index }` | That date is the first that isn't from 0 to `duration`, or isn't later than the one before. This comes before the budget is checked or any of your functions is called. Only the functions that take dates have this failure. |
+| `BudgetTooSmall` | The budget is under the cost of the first three levels' pilots, which is `10 * pilot_samples` times the steps in a path of level 0. Without dates, those are `coarsest_steps`. |
 | `OutOfBudget { report }` | The tolerance wasn't met, and what's left of the budget won't pay for the next samples. If those are a finer level's pilot, over half of it may be left. The report has the estimate so far, and its errors. |
-| `NoVariance { report }` | The run would have succeeded with every variance 0, though at some level two samples' paths ended in different states. For a pair, the fine path counts. The outcome may be too rare for the pilot, so raise `pilot_samples`. If you know that it's constant, or that the noise can't reach it, use the report, which is the one that the run would have returned. |
-| `NotFinite { level }` | A path or an outcome was infinite or NaN, or a variance overflowed. Or the sum of the levels' means did, even in a run that's also out of budget, and `level` is the first whose mean takes it out of range. |
+| `NoVariance { report }` | The run would have succeeded with every variance 0, though at some level two samples' paths ended in different states, or reached the same date in different states. For a pair, the fine path counts. The outcome may be too rare for the pilot, so raise `pilot_samples`. If you know that it's constant, or that the noise can't reach it, use the report, which is the one that the run would have returned. |
+| `NotFinite { level }` | A path or an outcome was infinite or NaN, even if an action would have overwritten it, or a variance overflowed. Or the sum of the levels' means did, even in a run that's also out of budget, and `level` is the first whose mean takes it out of range. |
 
 The errors are estimates and not bounds, so a good run misses by more than the tolerance up to a third of the time. They're only honest if the goal suits the problem. If it doesn't, a run can succeed and be far off:
 
@@ -72,7 +123,7 @@ The errors are estimates and not bounds, so a good run misses by more than the t
 |-|-|-|
 | Steps that are unstable | Huge variances or means, which use up the budget, or the run fails with `NotFinite` | Raise `coarsest_steps` until a step is short beside the equation's fastest change. |
 | A change that the first three levels all step over, such as a fast wave | **Nothing** | The same, such as 8 steps to a wave. |
-| Drift or noise that jumps at a set time | **Nothing** | Choose `coarsest_steps` so that a step starts at that time. |
+| Drift or noise that jumps at a set time | **Nothing** | Give that time as a [date](#dates), with an action that changes nothing. |
 | A rare outcome | The run fails with `NoVariance` if the pilot missed it and nothing else varied, and otherwise **nothing** | Raise `pilot_samples` until the pilot would see it about 100 times. |
 | A few outcomes that dwarf the rest | Nothing, in one run | The same, for those outcomes. |
 | Bias that shrinks slowly, as where drift or noise isn't smooth | Means that fall by less than half at each level | Lower `weak_order`, say to 0.5. |
@@ -87,7 +138,7 @@ Floats have about 16 digits, and neither error figure counts that, so the tolera
 
 ## What's proved
 
-Of a run:
+Of a run, with dates or without:
 
 - The steps counted in its report never exceed the budget, whether it succeeds or fails with a report, and they're the total of its table.
 - The table counts every sample that was drawn. Each is asked for with its level's steps, and once drawn goes unchanged into that level's averaging and no other. The estimate is the sum of the levels' means.
@@ -95,37 +146,42 @@ Of a run:
 - Each level's coarse path has as many steps as the fine path of the level before it.
 - After the first three, a level is added only when the estimated bias exceeds its share.
 - A run that succeeds has both estimated errors within their shares, and one that's out of budget doesn't. A budget is refused exactly when it can't pay for the pilots.
-- If it succeeds with every variance 0, then within each level all its samples' paths ended in the same state. One that fails with `NoVariance` has every variance 0, and both errors within their shares.
+- If it succeeds with every variance 0, then within each level all its samples' paths reached each date in the same state, and ended in the same state. One that fails with `NoVariance` has every variance 0, and both errors within their shares.
 - The estimate in its report is finite, because that's checked in every round.
+- It fails with `BadDate` exactly when a date is bad. It names the first, and takes no sample.
 - It comes to an end, if your functions do.
 
 Of each sample:
 
 - It takes just the steps that its level is charged for it.
 - It's your `outcome` at the end of a path, however large, or the fine path's outcome minus the coarse one's. If even one variable ends up infinite or NaN, that path's outcome is NaN, and a level fails on any sample that isn't finite.
-- The state that it gives the run to compare is the end of its single or fine path.
+- The states that it gives the run to compare are those of its single or fine path, on reaching each date and at its end.
 - Its paths follow Euler's method, bit for bit as [src/euler.stet](src/euler.stet) states it. Each step has the right time, and the state and the rounding remainder that the last one left.
 - A single or fine path gets new numbers from `normal` at each step. A coarse path draws none, and feels its partner's noise summed in pairs.
+- No step crosses a date. A path goes from each date to the next in equal steps, and no step before a date is given that time or a later one.
+- If its paths end finite, each has acted once on each date, in order, after just the steps that lead there.
+- A path goes on from the state that its action returns, and only a variable that's changed loses its rounding remainder. A path that has blown up doesn't act, and no step makes it finite again.
 
-The compiler also checks, for a system of two variables, that sampling a level allocates no memory beyond what your functions do.
+The compiler also checks, for a system of two variables with dates or without, that sampling a level allocates no memory beyond what your functions do.
 
 ### Where the proofs stop
 
 - They're for the calls in [proved.stet](proved.stet), the demo and the scripts. Those cover any random numbers, but only a few sizes of system, including the one that `estimate` uses.
-- Those about a path's end, a sample's value and a run's ending assume that `drift`, `noise` and `outcome` change nothing.
-- The one-line helpers that hand on a random number or a sample are only proved to leave it alone when its source changes nothing.
+- Those about a path's end, a sample's value and a run's ending assume that `drift`, `noise`, `action` and `outcome` change nothing.
+- The one-line helpers that hand on a random number, an action's answer or a sample are only proved to leave it alone when its source changes nothing.
 - They don't rule out a panic, or a run that fails when it could have met its goal.
 
 ## What's only tested
 
 - The arithmetic of means and variances, the two error figures, and where samples go, at weak orders of 1 and less.
 - The join between the proofs of a run and those of a sample: that a run calls the sampling function once for each sample that it counts, and changes neither the steps that it asks for nor the answer. Tests compare a report's steps with the calls that `drift` gets, and repeat a run in huge and tiny units.
-- That `estimate` passes on `start` as it is, and that both functions pass on `normal` as it is.
+- That `estimate` and `estimate_with_dates` pass on `start` as it is, and that all four functions pass on `normal` as it is.
+- That each period gets the right number of steps, which is compared with counting in whole days. The proofs about the budget and the paths take those numbers as given.
 - That carrying the remainder keeps rounding from piling up. Single, fine and coarse paths of up to 40,000 steps are compared with exact sums.
 - That a run only fails with `NoVariance` if its paths did vary, and that about seven in ten fail so when the default pilot looks for a chance of 0.00046 (test/missed_outcome.stet).
 - That the failure is `NotFinite` when the sum of the means overflows, and which level it names.
 - That a run gives up only when what's left of its budget wouldn't pay for a finer level's pilot.
-- That a whole run's memory doesn't grow, with over ten million samples or steps in a path (test/memory.stet).
-- That the error figures are honest, when the goal suits the problem. Eleven problems with known answers are each solved 200 times, and the errors made have to be within 15% of those reported. They're in test/accuracy.stet, test/remedies.stet, test/rare_outcome.stet and slow/rare_event.stet, and try five of the remedies above. Those for a jump, a change of sign and a large variable are each tested on one equation with no noise.
+- That a whole run's memory doesn't grow, with over ten million samples or steps between dates, and that daily dates for thirty years work (test/memory.stet).
+- That the error figures are honest, when the goal suits the problem. Eleven problems with known answers are each solved 200 times, and the errors made have to be within 15% of those reported. They're in test/accuracy.stet, test/remedies.stet, test/rare_outcome.stet and slow/rare_event.stet, and try five of the remedies above. Those for a jump, a change of sign and a large variable are each tested on one equation with no noise. Three options with dates are each priced 100 times (test/dates.stet).
 
 The ranges of the goal's fields and of `duration`, and that each sample is finite, are checked at run time.

@@ -268,6 +268,10 @@ pub fn estimate_system_with_dates<n, m>(
 
   claim terminates
 
+  claim before Calendar.new(span, days, steps) {
+    identical(span, duration) and identical(days, dates) and steps == goal.coarsest_steps
+  }
+
   // It makes one run toward the caller's goal, from the calendar's steps, and returns that run's
   // report as it is.
   claim if are_in_order(dates, duration) { run.to_goal.calls.size == 1 }

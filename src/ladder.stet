@@ -250,11 +250,15 @@ internal fn draw_sample<n>(
 pub fn draw_sample_changes_nothing<n>(
   grid: Grid,
   edit trail: Trail<n>,
+  written: Trail<n>,
   simulate: fn(Grid) -> Sample<n>,
 ) -> Sample<n> {
-  claim identical(result, simulate(grid)) and identical(trail, old trail)
+  claim identical(result, simulate(grid)) and identical(trail, written)
 
-  draw_sample(grid, edit trail, (given, edit _) => simulate(given))
+  draw_sample(grid, edit trail, (given, edit blank) => {
+    blank = written
+    simulate(given)
+  })
 }
 
 // The values of the samples that a call has drawn so far, in order.

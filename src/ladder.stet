@@ -182,8 +182,7 @@ pub fn Ladder.sample(
 }
 
 // Returns false at the first sample that can't be averaged. Going on without it would bias the
-// mean.
-// All the paths are inlined here, and would be slower without the instructions that `simd` allows.
+// mean. The paths are inlined here, and are slower without the instructions that `simd` allows.
 simd fn Rung.add_samples(
   edit self,
   count: Int,

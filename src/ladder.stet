@@ -217,6 +217,8 @@ simd fn Rung.add_samples(
   var moments = @moments, ends = @ends
   for _ in 0..count {
     invariant identical(moments, rung.moments.plus_all(drawn<n>()))
+
+    // The level forgets no earlier path, and has noted each new one.
     invariant ends.follows(rung.ends) and @arrivals.follows(rung.arrivals)
     invariant every draw_sample<n>(grid, reached, _) returned sample {
       grid == rung.grid and ends.allows(sample.end) and @arrivals.allows(reached)

@@ -1,7 +1,10 @@
 # Notes
 
 ## Open questions
-- Rule 6 needs the tolerance to be well above the last digit of the variables. A variable that an action changes goes on from exactly the value returned, so it can lose half its last digit on every such date. Does rule 6 allow for that? It's taken to: the tolerance has to be well above the total of those losses, which more steps don't add to. So a variable near 1e12 that each of a thousand dates changes can lose a gain of 0.05.
+- Should the earlier report be a field of the goal? It's an optional last argument, `earlier`, beside the goal. As a field it would break rule 14: a program that prints a goal, reads one from JSON or needs one to be plain would no longer compile.
+- May a report have one more field? A table can't show whether its paths varied, which rule 8 needs when a run carries on, so a report has `routes` for that. It has a default, and isn't printed or compared. Rule 8 is taken to outrank rule 14 for the one thing that this breaks: a pattern that names all five of a report's other fields now needs `..`.
+- What if a report has every variance 0 and no `routes`, because it was rebuilt from its figures? Its paths may have varied, so by rule 8 they're taken to have.
+- What if a budget covers the earlier steps, but not bringing the earlier levels up to a larger `pilot_samples`? Any report would break rule 9, so that budget is too small as well.
 
 ## Rules that must always hold
 1. A coarse path feels the same noise as its fine partner, summed in pairs.
@@ -15,11 +18,13 @@
    - the pilot has about 100 of the outcomes that matter, however rare or large those are, and
    - the bias shrinks at least as fast as `weak_order` says, from the last two corrections on.
 7. The levels cancel: each coarse path takes its steps at exactly the times of the fine path of the level before it.
-8. A run never succeeds with an estimate that isn't finite, or with no variance at all when its paths varied.
-9. Every level gets its whole pilot.
+8. A run never succeeds with an estimate that isn't finite, or with no variance at all when its paths varied. Those of an earlier report count as its own.
+9. Every level gets its whole pilot, even one from an earlier report whose pilot was smaller.
 10. What a path loses to rounding doesn't pile up with its number of steps. Changes too small to move a variable one at a time still add up, in every variable of single, fine and coarse paths, and across any date whose action leaves that variable equal to what it was.
 11. No step of any path crosses a date.
 12. Every path that stays finite, single, fine or coarse, acts on every date exactly once, in order: after the step that ends there, and before the next.
+13. A run that carries on loses no earlier sample and counts none twice, and its report's steps are the earlier ones plus those newly taken. The budget covers both.
+14. Programs written for an older version of the package compile unchanged, and get the same figures and printed reports, no slower.
 
 ## Other rules
 - The tolerance is a root mean square error, and is split evenly: sampling error and bias may each be tolerance / √2.
@@ -33,8 +38,13 @@
 - A level that has shown no variance still gets more samples as the run grows.
 - A tolerance is finite and at least 1e-150, below which variances would underflow. A duration is finite and not negative, a pilot is at least 2 samples, and a weak order is over 0 and at most 1. Any other value is the caller's bug, and panics. `Tolerance.of(x)` and the like test one first.
 - For rule 6, a variable that its drift swings to and fro is as large as the whole distance that it travels, since each step's drift is itself rounded to 16 digits. So one that swings between 0 and 1e12 a thousand times can still lose a gain of 0.05.
+- A variable that an action changes goes on from exactly the value returned, so it can lose half its last digit on every such date. For rule 6, the tolerance has to be well above the total of those losses, which more steps don't add to. So a variable near 1e12 that each of a thousand dates changes can lose a gain of 0.05.
 - Memory may grow with the dates, but not with the number of samples or the steps between dates. Daily dates for thirty years have to work.
 - A run without dates can't fail with `BadDate`, so its callers needn't handle that, and it mustn't be slowed by the code for dates.
 - A step that comes before a date is given a time before that date, even where two dates are so close that the time would round up to the later one.
 - With a duration of 0, a date at 0 acts once, before the steps.
 - On each date, a pair's fine path acts before its coarse one.
+- A run that carries on starts with the earlier report's levels and samples, and goes on as any run would. It works out the estimate and both errors afresh, at its own weak order, and takes no step if they meet its goal and every level has its pilot.
+- An earlier report is the caller's bug, and panics, if its level 0 has other steps than this run's would, or if no run could have made its table. `BadDate` comes first, then these, then the budget.
+- A run's table has three levels or more, whose steps double and are charged as a run charges them. Each has at least two samples, and a variance that isn't negative and didn't overflow. Its means have a finite sum, and its steps add up to the report's.
+- It's up to the user that an earlier report is of the same equation and dates, and that the random numbers are new. README.md has to say so, and that starting again from the same seed counts samples twice.

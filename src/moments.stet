@@ -13,6 +13,14 @@ pub type Moments {
 
 pub fn Moments.new() -> Moments { Moments {} }
 
+// The moments of so many values with this mean and variance, to add more values to.
+pub fn Moments.restored(count: Int, mean: F64, variance: F64) -> Moments {
+  require count >= 2
+
+  // A variance that was rounded up mustn't take the squares that it came from out of range.
+  Moments { count, mean, squared_deviations: min(variance * F64(count - 1), F64.max_value()) }
+}
+
 pub fn Moments.add(edit self, value: F64) {
   claim @count == old @count + 1
   claim value.is_finite() or not @is_finite()

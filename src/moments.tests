@@ -54,3 +54,35 @@ test "a value that can't be averaged is noticed, wherever it comes" {
   values[each(0..3)] = each(F64.nan(), F64.infinity(), -F64.infinity(), 1e200)
   expect not moments_of(values).is_finite()
 }
+
+fn restored(moments: Moments) -> Moments {
+  Moments.restored(moments.count, moments.mean, moments.variance())
+}
+
+test "restored moments have the same figures, to the last bit" (numbers: List<i32>) {
+  unit = each(1.0 / 3.0, 1e-160, 1e140)
+  var moments = moments_of([0.0])
+  for number in numbers {
+    moments.add(unit * F64(number))
+    again = restored(moments)
+    expect again.count == moments.count and again.mean == moments.mean
+    expect again.variance() == moments.variance()
+  }
+}
+
+test "the largest variance can be restored" {
+  largest = Moments { count: each(2..20), squared_deviations: F64.max_value() }
+  expect restored(largest).variance() == largest.variance()
+}
+
+test "restored moments go on as if they had never stopped" (earlier: List<i16>, later: List<i16>) {
+  var whole = moments_of([0.0, 1.0].list() + earlier.map(n => F64(n)))
+  var resumed = restored(whole)
+  for number in later {
+    whole.add(F64(number))
+    resumed.add(F64(number))
+  }
+
+  expect resumed.count == whole.count and resumed.mean.is_near(whole.mean, 1e-10)
+  expect resumed.variance().is_near(whole.variance(), 1e-12 * whole.variance())
+}

@@ -44,8 +44,6 @@ pub fn Arrivals.add(edit self, trail: Trail<n>) {
   for i, state in trail.states { @dates[i] = @dates[i].plus(state) }
 }
 
-pub fn Arrivals.have_varied(self) -> Bool { @dates.any(ends => ends is :varied) }
-
 pub spec fn Arrivals.allows(self, trail: Trail<n>) -> Bool {
   @dates.size == trail.states.size
     and every i in 0..trail.states.size { @dates[i].allows(trail.states[i]) }
@@ -54,4 +52,27 @@ pub spec fn Arrivals.allows(self, trail: Trail<n>) -> Bool {
 pub spec fn Arrivals.follows(self, earlier: Arrivals<n>) -> Bool {
   @dates.size == earlier.dates.size
     and every i in 0..@dates.size { @dates[i].follows(earlier.dates[i]) }
+}
+
+// Where a path went. For each variable, it has the value on reaching each date and then at the end.
+pub data Route { variables: List<List<F64>> }
+
+// The route that each level's paths all took. It's empty if they varied, or if that isn't known.
+pub type Routes { internal levels: List<Route> = [] }
+
+// So reports are compared by just their figures, and one that's rebuilt from those is equal.
+Routes is Equal {
+  fn equals(self, _other: Self) -> Bool { true }
+}
+
+// Returns the route that the paths all took, or none if they varied or there weren't any.
+pub fn shared_route<n>(arrivals: Arrivals<n>, ends: Ends<n>) -> Route? {
+  var states = List<[F64; n]>()
+  for reached in arrivals.dates { states.push(try reached.state()) }
+  states.push(try ends.state())
+  Route { variables: List.filled_by(n, variable => states.map(state => state[variable])) }
+}
+
+fn Ends.state(self) -> [F64; n]? {
+  if self is :all_at(state) { state } else { none }
 }

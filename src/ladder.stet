@@ -1,6 +1,6 @@
 // The levels of a run, their samples, and the budget that pays for them.
 
-import ./ends { Arrivals, Ends, Trail }
+import ./ends { Arrivals, Ends, Routes, Trail, shared_route }
 import ./moments { Moments }
 
 pub type Steps = Int where it >= 1
@@ -96,9 +96,15 @@ pub fn Ladder.new(coarsest_steps: Steps, budget: Int, date_count: Size = 0) -> L
 
 pub fn Ladder.steps_left(self) -> Int { @budget - @steps }
 
-// Returns true if, at some level, two samples' paths ended or reached a date in different states.
-pub fn Ladder.have_paths_varied(self) -> Bool {
-  @rungs.any(rung => rung.ends is :varied or rung.arrivals.have_varied())
+// There are none if, at some level, two samples' paths ended or reached a date in different states.
+pub fn Ladder.routes(self) -> Routes {
+  var routes = Routes {}
+  for rung in @rungs {
+    route = shared_route(rung.arrivals, rung.ends) else return Routes {}
+    routes.levels.push(route)
+  }
+
+  routes
 }
 
 // Each sample that a call has drawn so far is in its level's record of where the paths went.

@@ -1,6 +1,7 @@
 // Works out the estimate and its two errors from the samples so far.
 
 import unicode
+import ./ends { Routes }
 import ./ladder { Ladder, Rung, Steps }
 
 // Bias is taken to shrink as the step size to this power. For Euler's method that's 1 at best, and
@@ -26,6 +27,8 @@ pub data Report {
   bias: F64,            // The estimated size of the error that comes from taking steps.
   steps: Int,           // All the steps that were taken, coarse and fine.
   levels: List<Level>,  // The coarsest comes first.
+  // A run that carries on needs these to tell whether a variance of 0 can be believed.
+  routes: Routes = Routes {},
 }
 
 pub fn summarize<n>(ladder: Ladder<n>, weak_order: WeakOrder) -> Report {

@@ -73,6 +73,13 @@ test "a report prints as its figures and a table" {
     """
 }
 
+test "a report's routes are neither compared nor printed" {
+  ladder = ladder_of([[9.0, 9.0], [0.0, 0.0], [0.0, 0.0]])
+  bare = summarize(ladder, 1.0)
+  routed = Report { ..bare, routes: ladder.routes() }
+  expect routed.routes.levels.size == 3 and routed == bare and "{routed}" == "{bare}"
+}
+
 test scientific {
   0.0             => "0.000e+00"
   -0.00125        => "-1.250e-03"

@@ -65,18 +65,21 @@ pub fn to_goal<n>(
     ladder.rungs.size < 3 or summarize(ladder, goal.weak_order).bias > goal.tolerance / 2.0.sqrt()
   }
 
-  // However it ends, its report is the latest summary, at the goal's weak order.
+  // However it ends, its figures are the latest summary's, at the goal's weak order.
   claim before summarize<n>(_, order) { identical(order, goal.weak_order) }
   claim if succeeds {
-    last summarize<n> returned found and identical(result, found)
+    last summarize<n> returned found
+      and identical(result, Report { ..found, routes: result.routes })
   }
 
   claim if fails OutOfBudget { report } {
-    last summarize<n> returned found and identical(report, found)
+    last summarize<n> returned found
+      and identical(report, Report { ..found, routes: report.routes })
   }
 
   claim if fails NoVariance { report } {
-    last summarize<n> returned found and identical(report, found)
+    last summarize<n> returned found
+      and identical(report, Report { ..found, routes: report.routes })
   }
 
   var ladder = pilot(goal, date_count, simulate)
@@ -86,7 +89,7 @@ pub fn to_goal<n>(
     invariant ladder.has_noted_the_ends()
     decreases ladder.steps_left()
 
-    report = summarize(ladder, goal.weak_order)
+    var report = summarize(ladder, goal.weak_order)
     if overflowing_level(report.levels) is some(level) { fail NotFinite { level } }
     prove is_sound(report, goal)
     match next_move(report, goal) {
@@ -100,11 +103,12 @@ pub fn to_goal<n>(
       }
       :finish => {
         is_flat = report.levels.all(level => level.variance == 0.0)
-        if is_flat and ladder.have_paths_varied() { fail NoVariance { report } }
+        report.routes = ladder.routes()
+        if is_flat and report.routes.levels.is_empty() { fail NoVariance { report } }
         prove if is_flat { paths_were_alike<n>() }
         return report
       }
-      :give_up => fail OutOfBudget { report }
+      :give_up => fail OutOfBudget { report: Report { ..report, routes: ladder.routes() } }
     }
 
     // Every round spends some of the budget, which is why a run ends.

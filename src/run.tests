@@ -1,4 +1,5 @@
 import random
+import ./ends { Route }
 import ./helpers { worth }
 
 // Makes a run whose paths all end alike, from just its samples' values.
@@ -179,4 +180,18 @@ test "a run keeps the rules, however it ends" (
     expect report.levels[i].samples == values.size
     expect report.levels[i].mean.is_near(values.sum() / F64(values.size), 1e-9)
   }
+}
+
+test "a report has each level's route if its paths were alike, even when it's out of budget" {
+  (tolerance, spread) = (each(10.0, 0.001), each(0.0, 1.0))
+  var rng = random.new(1)
+  report = to_goal<2>(Goal { tolerance, budget: 80, pilot_samples: 2 }, 1, (grid, edit trail) => {
+    trail.states[0] = [1.0, 2.0]
+    Sample { value: rng.normal(), end: [spread * rng.normal(), F64(grid.fine_steps())] }
+  }) catch OutOfBudget(failure) {
+    failure.report
+  }
+
+  routes = [4.0, 8.0, 16.0].map(end => Route { variables: [[1.0, 0.0], [2.0, end]] })
+  expect report.routes.levels == if spread == 0.0 { routes } else { [] }
 }

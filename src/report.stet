@@ -76,6 +76,27 @@ pub fn overflowing_level(levels: [Level]) -> Int? {
   none
 }
 
+// Returns false if no run could have made this table, or counted these steps for it.
+pub fn Report.has_possible_table(self) -> Bool {
+  if @levels.size < 3 or overflowing_level(@levels) is not none { return false }
+
+  var steps = i128(0)
+  for i, level in @levels {
+    coarse = if i == 0 { i128(0) } else { i128(@levels[i - 1].steps_per_path) }
+    if i > 0 and level.steps_per_path != 2 * coarse { return false }
+    if level.steps_per_sample != level.steps_per_path + coarse { return false }
+    if not level.has_possible_variance() { return false }
+    steps += i128(level.samples) * level.steps_per_sample
+  }
+
+  steps == @steps
+}
+
+// A run fails if a level's squared deviations add up to more than a float holds.
+fn Level.has_possible_variance(self) -> Bool {
+  @samples >= 2 and 0.0 <= @variance <= F64.max_value() / F64(@samples - 1)
+}
+
 fn level_of<n>(rung: Rung<n>) -> Level {
   Level {
     steps_per_path: rung.grid.fine_steps(),

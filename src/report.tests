@@ -80,6 +80,51 @@ test "a report's routes are neither compared nor printed" {
   expect routed.routes.levels.size == 3 and routed == bare and "{routed}" == "{bare}"
 }
 
+// Its steps are the total of its table. Each row has steps per path, steps per sample and samples.
+fn report_of(rows: [[Int; 3]]) -> Report {
+  Report {
+    estimate: 0.0,
+    sampling_error: 0.0,
+    bias: 0.0,
+    steps: rows.sum([_, cost, samples] => cost * samples),
+    levels: rows.map([steps_per_path, steps_per_sample, samples] => {
+      Level { steps_per_path, steps_per_sample, samples, mean: 0.0, variance: 0.0 }
+    }),
+  }
+}
+
+fn are_possible(rows: [[Int; 3]]) -> Bool { report_of(rows).has_possible_table() }
+
+test are_possible {
+  [[3, 3, 2], [6, 9, 2], [12, 18, 2]]   => true
+  [[3, 3, 2], [6, 9, 7], [12, 18, 5], [24, 36, 9]] => true
+  []                                    => false
+  [[3, 3, 2], [6, 9, 2]]                => false
+  [[3, 3, 2], [6, 9, 2], [24, 30, 2]]   => false
+  [[3, 3, 2], [12, 18, 2], [6, 9, 2]]   => false
+  [[6, 9, 2], [12, 18, 2], [24, 36, 2]] => false
+  [[3, 3, 2], [6, 9, 2], [12, 12, 2]]   => false
+  [[3, 3, 2], [6, 9, 2], [12, 18, 1]]   => false
+  [[3, 3, -2], [6, 9, 2], [12, 18, 2]]  => false
+}
+
+test "a table is impossible if any one figure is" {
+  var report = report_of([[1, 1, 3], [2, 3, 3], [4, 6, 3]])
+  level = each(0..3)
+  match each(0..6) {
+    0 => report.levels[level].mean = each(F64.nan(), -F64.infinity())
+    1 => report.levels[level].variance = each(F64.nan(), F64.infinity(), F64.max_value(), -5e-324)
+    2 => report.levels[level].samples = each(4, Int.max_value(), Int.min_value())
+    3 => report.levels[level].steps_per_path = Int.max_value()
+    4 => report.steps += each(1, -1)
+    else => {
+      for edit row in report.levels { row.mean = 1e308 }
+    }
+  }
+
+  expect not report.has_possible_table()
+}
+
 test scientific {
   0.0             => "0.000e+00"
   -0.00125        => "-1.250e-03"

@@ -172,7 +172,7 @@ test "a run keeps the rules, however it ends" (
   next_cost = 3 * report.levels[report.levels.size - 1].steps_per_path
   expect is_met or budget - report.steps < pilot_samples * next_cost
 
-  expect report.steps <= budget
+  expect report.steps <= budget and report.has_possible_table()
   expect report.levels.all(level => level.samples >= pilot_samples)
   expect is_met == (max(report.sampling_error, report.bias) <= goal.tolerance / 2.0.sqrt())
   expect report.levels.map(level => Int(level.steps_per_path)) == seen.keys()

@@ -97,11 +97,18 @@ pub fn Ladder.new(coarsest_steps: Steps, budget: Int, date_count: Size = 0) -> L
 pub fn Ladder.steps_left(self) -> Int { @budget - @steps }
 
 // There are none if, at some level, two samples' paths ended or reached a date in different states.
-pub fn Ladder.routes(self) -> Routes {
-  var routes = Routes {}
-  for rung in @rungs {
+// `earlier` has the routes of the samples that were restored.
+pub fn Ladder.routes(self, earlier: Routes = Routes {}) -> Routes {
+  var routes = earlier
+  for level, rung in @rungs {
+    if level < routes.levels.size and rung.ends is :unseen { continue }
+
     route = shared_route(rung.arrivals, rung.ends) else return Routes {}
-    routes.levels.push(route)
+    if level == routes.levels.size {
+      routes.levels.push(route)
+    } else if route != routes.levels[level] {
+      return Routes {}
+    }
   }
 
   routes
@@ -136,6 +143,15 @@ pub fn Ladder.add_level(edit self) {
 
   finest = @rungs[@rungs.size - 1].grid
   @rungs.push(Rung.new(:pair(finest.fine_steps()), @trail.states.size))
+}
+
+// Gives an empty level the samples of an earlier run, and charges the budget for them.
+pub fn Ladder.restore(edit self, level: Int, moments: Moments) {
+  require 0 <= level < @rungs.size, @rungs[level].moments.count == 0
+  require moments.count * @rungs[level].cost <= @steps_left()
+
+  @steps += moments.count * @rungs[level].cost
+  @rungs[level].moments = moments
 }
 
 // Adds `wanted` samples to a level, or as many as the budget has room for.

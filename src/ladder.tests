@@ -39,6 +39,30 @@ test "each level remembers where its own paths ended, from one round to the next
   expect ladder.rungs[0].ends == :all_at([3.0]) and ladder.rungs[1].ends == :varied
 }
 
+// Each level gets a sample for each of its ends.
+fn ladder_ending_at(ends: [List<F64>]) -> Ladder<1> {
+  var ladder = Ladder<1>.new(1, 1000)
+  for level, states in ends {
+    if level > 0 { ladder.add_level() }
+    for end in states {
+      ladder.sample(level, 1, (_, edit _) => Sample { value: 0.0, end: [end] })
+    }
+  }
+
+  ladder
+}
+
+test "earlier routes are kept and added to, unless a new path leaves them" {
+  earlier = ladder_ending_at([[0.0], [4.0]]).routes()
+  expect ladder_ending_at([[], []]).routes(earlier).levels == earlier.levels
+  expect ladder_ending_at([[-0.0], [], [5.0]]).routes(earlier).levels
+    == ladder_ending_at([[0.0], [4.0], [5.0]]).routes().levels
+
+  expect earlier.levels.size == 2
+  expect ladder_ending_at([[], [3.0]]).routes(earlier).levels.is_empty()
+  expect ladder_ending_at([[], [], [5.0, 6.0]]).routes(earlier).levels.is_empty()
+}
+
 type Action = add_level | sample(u8, u8)
 type Actions = List<Action> where it.size <= 30
 

@@ -3,6 +3,7 @@
 import unicode
 import ./ends { Routes }
 import ./ladder { Ladder, Rung, Steps }
+import ./moments { Moments }
 
 // Bias is taken to shrink as the step size to this power. For Euler's method that's 1 at best, and
 // assuming more would understate the bias.
@@ -58,6 +59,19 @@ pub fn summarize<n>(ladder: Ladder<n>, weak_order: WeakOrder) -> Report {
     steps: ladder.steps,
     levels,
   }
+}
+
+// This undoes `summarize`, so that a run can add to the report's samples.
+pub fn ladder_from<n>(report: Report, budget: Int, date_count: Size) -> Ladder<n> {
+  require report.has_possible_table(), report.steps <= budget
+
+  var ladder = Ladder<n>.new(report.levels[0].steps_per_path, budget, date_count)
+  for index, level in report.levels {
+    if index > 0 { ladder.add_level() }
+    ladder.restore(index, Moments.restored(level.samples, level.mean, level.variance))
+  }
+
+  ladder
 }
 
 // The estimated root mean square error, which is what a tolerance limits.

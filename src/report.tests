@@ -80,6 +80,14 @@ test "a report's routes are neither compared nor printed" {
   expect routed.routes.levels.size == 3 and routed == bare and "{routed}" == "{bare}"
 }
 
+type Rows = List<[i16; 2]> where 3 <= it.size <= 30
+
+test "a ladder that's made from a report gives that report again" (rows: Rows) {
+  report = summarize(ladder_of(rows.map([a, b] => [F64(a) / 3.0, F64(b) / 7.0])), 1.0)
+  ladder = ladder_from<1>(report, report.steps + 5, 0)
+  expect summarize(ladder, 1.0) == report and ladder.steps_left() == 5
+}
+
 // Its steps are the total of its table. Each row has steps per path, steps per sample and samples.
 fn report_of(rows: [[Int; 3]]) -> Report {
   Report {

@@ -11,7 +11,7 @@ import ./src/ladder
 import ./src/paths { draws }
 import ./src/plan
 import ./src/report
-import ./src/run { has_no_variance, is_sound, is_within, paths_were_alike }
+import ./src/run { has_no_variance, is_sound, is_underfunded, is_within, paths_were_alike }
 import ./src/samples { is_dated_sample, is_sample }
 
 pub type Goal = plan.Goal
@@ -35,6 +35,10 @@ pub type TimeSpan = F64 where 0.0 <= it <= F64.max_value()
 
 // Estimates the expected outcome of an equation in one variable. `drift` and `noise` are given the
 // time and the state. Each call of `normal` has to return a new standard normal number.
+//
+// Given an `earlier` report, the run carries on from its samples, and the budget includes its
+// steps. It has to be of the same equation, and `normal` mustn't repeat the numbers that it was
+// made from.
 pub fn estimate(
   start: F64,
   duration: TimeSpan,
@@ -43,19 +47,24 @@ pub fn estimate(
   outcome: fn(F64) -> F64,
   goal: Goal,
   normal: fn() -> F64,
+  earlier: Report? = none,
 ) -> Report fails BudgetTooSmall | OutOfBudget | NoVariance | NotFinite {
-  claim if succeeds { is_within(result, goal.tolerance) and is_sound(result, goal) }
+  claim if succeeds {
+    is_within(result, goal.tolerance) and is_sound(result, goal, earlier)
+  }
 
   claim if fails OutOfBudget(failure) {
-    not is_within(failure.report, goal.tolerance) and is_sound(failure.report, goal)
+    not is_within(failure.report, goal.tolerance) and is_sound(failure.report, goal, earlier)
   }
 
   claim if succeeds and has_no_variance(result) { paths_were_alike<1>() }
   claim if fails NoVariance { report } {
-    has_no_variance(report) and is_within(report, goal.tolerance) and is_sound(report, goal)
+    has_no_variance(report)
+      and is_within(report, goal.tolerance)
+      and is_sound(report, goal, earlier)
   }
 
-  claim (fails BudgetTooSmall) == (goal.budget < 10 * goal.coarsest_steps * goal.pilot_samples)
+  claim (fails BudgetTooSmall) == is_underfunded(goal, goal.coarsest_steps, earlier)
   claim terminates
 
   // It makes one run of a system of one variable, and returns that run's report as it is.
@@ -100,6 +109,7 @@ pub fn estimate(
     },
     goal,
     normal,
+    earlier,
   )
 }
 
@@ -113,19 +123,24 @@ pub fn estimate_system<n, m>(
   outcome: fn([F64; n]) -> F64,
   goal: Goal,
   normal: fn() -> F64,
+  earlier: Report? = none,
 ) -> Report fails BudgetTooSmall | OutOfBudget | NoVariance | NotFinite {
-  claim if succeeds { is_within(result, goal.tolerance) and is_sound(result, goal) }
+  claim if succeeds {
+    is_within(result, goal.tolerance) and is_sound(result, goal, earlier)
+  }
 
   claim if fails OutOfBudget(failure) {
-    not is_within(failure.report, goal.tolerance) and is_sound(failure.report, goal)
+    not is_within(failure.report, goal.tolerance) and is_sound(failure.report, goal, earlier)
   }
 
   claim if succeeds and has_no_variance(result) { paths_were_alike<n>() }
   claim if fails NoVariance { report } {
-    has_no_variance(report) and is_within(report, goal.tolerance) and is_sound(report, goal)
+    has_no_variance(report)
+      and is_within(report, goal.tolerance)
+      and is_sound(report, goal, earlier)
   }
 
-  claim (fails BudgetTooSmall) == (goal.budget < 10 * goal.coarsest_steps * goal.pilot_samples)
+  claim (fails BudgetTooSmall) == is_underfunded(goal, goal.coarsest_steps, earlier)
   claim terminates
 
   // It makes one run toward the caller's goal, and returns that run's report as it is.
@@ -146,7 +161,7 @@ pub fn estimate_system<n, m>(
     claim is_sample(result, grid, draws(), start, duration, drift, noise, outcome)
 
     samples.simulate(grid, start, duration, drift, noise, outcome, normal)
-  })
+  }, earlier)
 }
 
 // Like `estimate`, but each path stops on `dates`, which have to rise from 0 to `duration` at most.
@@ -162,16 +177,21 @@ pub fn estimate_with_dates(
   outcome: fn(F64) -> F64,
   goal: Goal,
   normal: fn() -> F64,
+  earlier: Report? = none,
 ) -> Report fails BadDate | BudgetTooSmall | OutOfBudget | NoVariance | NotFinite {
-  claim if succeeds { is_within(result, goal.tolerance) and is_sound(result, goal) }
+  claim if succeeds {
+    is_within(result, goal.tolerance) and is_sound(result, goal, earlier)
+  }
 
   claim if fails OutOfBudget(failure) {
-    not is_within(failure.report, goal.tolerance) and is_sound(failure.report, goal)
+    not is_within(failure.report, goal.tolerance) and is_sound(failure.report, goal, earlier)
   }
 
   claim if succeeds and has_no_variance(result) { paths_were_alike<1>() }
   claim if fails NoVariance { report } {
-    has_no_variance(report) and is_within(report, goal.tolerance) and is_sound(report, goal)
+    has_no_variance(report)
+      and is_within(report, goal.tolerance)
+      and is_sound(report, goal, earlier)
   }
 
   claim (fails BadDate) == not are_in_order(dates, duration)
@@ -180,7 +200,7 @@ pub fn estimate_with_dates(
   }
 
   claim if Calendar(duration, dates, goal.coarsest_steps) returns made {
-    (fails BudgetTooSmall) == (goal.budget < 10 * made.steps * goal.pilot_samples)
+    (fails BudgetTooSmall) == is_underfunded(goal, made.steps, earlier)
   }
 
   claim terminates
@@ -233,6 +253,7 @@ pub fn estimate_with_dates(
     },
     goal,
     normal,
+    earlier,
   )
 }
 
@@ -247,16 +268,21 @@ pub fn estimate_system_with_dates<n, m>(
   outcome: fn([F64; n]) -> F64,
   goal: Goal,
   normal: fn() -> F64,
+  earlier: Report? = none,
 ) -> Report fails BadDate | BudgetTooSmall | OutOfBudget | NoVariance | NotFinite {
-  claim if succeeds { is_within(result, goal.tolerance) and is_sound(result, goal) }
+  claim if succeeds {
+    is_within(result, goal.tolerance) and is_sound(result, goal, earlier)
+  }
 
   claim if fails OutOfBudget(failure) {
-    not is_within(failure.report, goal.tolerance) and is_sound(failure.report, goal)
+    not is_within(failure.report, goal.tolerance) and is_sound(failure.report, goal, earlier)
   }
 
   claim if succeeds and has_no_variance(result) { paths_were_alike<n>() }
   claim if fails NoVariance { report } {
-    has_no_variance(report) and is_within(report, goal.tolerance) and is_sound(report, goal)
+    has_no_variance(report)
+      and is_within(report, goal.tolerance)
+      and is_sound(report, goal, earlier)
   }
 
   claim (fails BadDate) == not are_in_order(dates, duration)
@@ -265,7 +291,7 @@ pub fn estimate_system_with_dates<n, m>(
   }
 
   claim if Calendar(duration, dates, goal.coarsest_steps) returns made {
-    (fails BudgetTooSmall) == (goal.budget < 10 * made.steps * goal.pilot_samples)
+    (fails BudgetTooSmall) == is_underfunded(goal, made.steps, earlier)
   }
 
   claim terminates
@@ -323,5 +349,6 @@ pub fn estimate_system_with_dates<n, m>(
         edit trail.states,
       )
     },
+    earlier,
   )
 }

@@ -1,4 +1,7 @@
 import random
+import runtime
+import sim
+import tasks
 
 // A call option on a share that follows Black and Scholes's model. Their formula gives 10.4506.
 fn call_price(goal: Goal, seed: Int, edit steps: Int) -> Report {
@@ -765,4 +768,141 @@ test "a jump is measured rightly if there's a date on it" {
   goal = Goal { ..usual, pilot_samples: 2 }
   distance = noiseless(0.0, time => until(stop, 1.0, time), [stop], unchanged, goal)
   expect distance.estimate.is_near(stop, 1e-12)
+}
+
+// With n steps, this ends at (1 + 1/n)^n. `calls` counts the drift's.
+fn growth(goal: Goal, earlier: Report?, edit calls: Int) -> Report {
+  calls = 0
+  estimate(
+    1.0,
+    1.0,
+    (_, x) => {
+      calls += 1
+      x
+    },
+    (_, _) => 0.0,
+    x => x,
+    goal,
+    () => 1.0,
+    earlier,
+  )
+}
+
+fn rough_growth() -> Report {
+  var calls = 0
+  growth(Goal { ..usual, tolerance: 0.1 }, none, edit calls)
+}
+
+// Carries on in a run that mustn't call any of the user's functions.
+fn without_calls(goal: Goal, earlier: Report) -> Report {
+  estimate(
+    start: 0.0,
+    duration: 1.0,
+    drift: (_, _) => panic("drift was called"),
+    noise: (_, _) => panic("noise was called"),
+    outcome: _ => panic("outcome was called"),
+    goal: goal,
+    normal: () => panic("normal was called"),
+    earlier: earlier,
+  )
+}
+
+test "a run that carries on takes only the steps that the earlier one didn't" {
+  first = rough_growth()
+  expect first.levels.size == 4 and first.steps == 88_000 and first.estimate.is_near(2.676990, 1e-6)
+
+  var calls = 0
+  goal = Goal { ..usual, tolerance: 0.01 }
+  second = growth(goal, first, edit calls)
+  expect second.levels.map(level => level.samples) == [1000; 7]
+  expect second.steps == 760_000 and second.estimate.is_near(2.712992, 1e-6) and calls == 672_000
+  expect second == growth(goal, none, edit calls)
+}
+
+test "the budget includes the earlier steps, and a run that's out of it can be carried on in turn" {
+  first = rough_growth()
+  goal = Goal { ..usual, tolerance: 0.01 }
+  expect without_calls(Goal { ..goal, budget: 87_999 }, first) fails BudgetTooSmall(failure)
+    and "{failure}".contains("the earlier report's steps")
+
+  expect without_calls(Goal { ..goal, budget: 88_000 }, first) fails OutOfBudget { report }
+    and report == first
+
+  var calls = 0
+  second = growth(goal, first, edit calls)
+  expect growth(Goal { ..goal, budget: 759_999 }, first, edit calls) fails OutOfBudget { report }
+    and report.levels.size == 6
+    and report.steps == 376_000
+    and growth(Goal { ..goal, budget: 760_000 }, report, edit calls) == second
+
+  expect calls == 384_000
+}
+
+test "a larger pilot tops up every earlier level, and the budget has to pay for that" {
+  first = rough_growth()
+  goal = Goal { tolerance: 0.1, budget: 132_000, pilot_samples: 1500 }
+  var calls = 0
+  expect growth(goal, first, edit calls).levels.map(level => level.samples) == [1500; 4]
+  expect calls == 44_000
+  expect without_calls(Goal { ..goal, budget: 131_999 }, first) fails BudgetTooSmall {}
+  expect without_calls(Goal { ..goal, pilot_samples: 2 }, first) == first
+
+  most = Goal { ..goal, budget: Int.max_value(), pilot_samples: Int.max_value() }
+  expect without_calls(most, first) fails BudgetTooSmall {}
+}
+
+test "a report that no run like this one could have made panics, whatever the budget" {
+  first = rough_growth()
+  (earlier, coarsest_steps, words) = each(
+    (first, 8, "a different number of steps"),
+    (Report { ..first, levels: [] }, 4, "no run could have made"),
+    (Report { ..first, steps: 0 }, 4, "no run could have made"),
+  )
+
+  goal = Goal { ..usual, budget: each(1, 100_000_000), coarsest_steps }
+  sim.allow_panics(1)
+  expect tasks.isolated(() => without_calls(goal, earlier)) fails tasks.StopReport(_)
+  expect runtime.last_stop() is some(stop) and stop.message.contains(words)
+}
+
+// The chance that a random walk ends above 3.3, which is 0.00048.
+fn rare_end(goal: Goal, earlier: Report?, normal: fn() -> F64) -> Report {
+  estimate(0.0, 1.0, (_, _) => 0.0, (_, _) => 1.0, x => F64(Int(x > 3.3)), goal, normal, earlier)
+}
+
+test "carrying on doesn't pass a missed outcome for certainty, and a larger pilot finds it" {
+  var rng = random.new(1)
+  goal = Goal { ..usual, coarsest_steps: 1, pilot_samples: 10 }
+  expect rare_end(goal, none, () => rng.normal()) fails NoVariance { report: missed }
+    and without_calls(goal, missed) fails NoVariance { report: again }
+    and again == missed
+    and rare_end(Goal { ..goal, pilot_samples: 11 }, again, () => 0.0) fails NoVariance(_)
+    and rare_end(Goal { ..goal, pilot_samples: 200_000 }, again, () => rng.normal()) returns found
+    and found.estimate.is_near(0.00048, 0.00015)
+}
+
+test "paths that are alike within each run have varied if they differ between the two" {
+  first = rare_end(usual, none, () => 0.0)
+  more = Goal { ..usual, pilot_samples: 1001 }
+  expect rare_end(more, without_calls(usual, first), () => 0.0) succeeds
+  expect rare_end(more, without_calls(usual, first), () => 0.1) fails NoVariance(_)
+}
+
+fn rebuilt(report: Report) -> Report {
+  Report {
+    estimate: 0.0,
+    sampling_error: 0.0,
+    bias: 0.0,
+    steps: report.steps,
+    levels: report.levels,
+  }
+}
+
+test "a table and its steps are enough to carry on from, but not to believe a variance of 0" {
+  var steps = 0
+  goal = Goal { ..usual, tolerance: 1.0 }
+  noisy = call_price(goal, 1, edit steps)
+  expect without_calls(goal, rebuilt(noisy)) == noisy
+  expect without_calls(goal, rebuilt(rough_growth())) fails NoVariance { report }
+    and report == rough_growth()
 }

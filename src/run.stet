@@ -1,9 +1,9 @@
-// Takes a run from its pilot samples to its report.
+// Takes a run from its pilot samples, or from an earlier report, to its own report.
 
-import ./ends { Trail }
+import ./ends { Routes, Trail }
 import ./ladder { Grid, Ladder, NotFinite, Sample, draw_sample }
 import ./plan { Count, Goal, next_move }
-import ./report { Report, overflowing_level, summarize }
+import ./report { Level, Report, ladder_from, overflowing_level, summarize }
 
 // A run starts with level 0 and the two corrections that it takes to estimate the bias.
 const first_levels = 3
@@ -11,13 +11,14 @@ const first_levels = 3
 // One sample of each of those levels costs this many times the coarsest path's steps.
 const first_levels_cost = 1 + 3 + 6
 
-// The budget can't pay for the pilot samples, so nothing was simulated.
+// The budget can't pay for the pilot samples and any earlier steps, so nothing was simulated.
 pub data BudgetTooSmall {}
 
 pub BudgetTooSmall is Shown {
   fn text(self) -> Text {
     "the budget must be at least {first_levels_cost} * pilot_samples * the steps in a path of "
-      + "level 0, which is coarsest_steps if there are no dates"
+      + "level 0, which is coarsest_steps if there are no dates. To carry on, it must cover the "
+      + "earlier report's steps, and bringing each of its levels up to pilot_samples"
   }
 }
 
@@ -46,21 +47,26 @@ pub fn to_goal<n>(
   goal: Goal,
   date_count: Size,
   simulate: fn(Grid, edit Trail<n>) -> Sample<n>,
+  earlier: Report? = none,
 ) -> Report {
   claim terminates
-  claim if succeeds { is_within(result, goal.tolerance) and is_sound(result, goal) }
+  claim if succeeds {
+    is_within(result, goal.tolerance) and is_sound(result, goal, earlier)
+  }
 
   claim if fails OutOfBudget { report } {
-    not is_within(report, goal.tolerance) and is_sound(report, goal)
+    not is_within(report, goal.tolerance) and is_sound(report, goal, earlier)
   }
 
   // A run whose samples all agreed only succeeds if its paths did too.
   claim if succeeds and has_no_variance(result) { paths_were_alike<n>() }
   claim if fails NoVariance { report } {
-    has_no_variance(report) and is_within(report, goal.tolerance) and is_sound(report, goal)
+    has_no_variance(report)
+      and is_within(report, goal.tolerance)
+      and is_sound(report, goal, earlier)
   }
 
-  claim (fails BudgetTooSmall) == (goal.budget < 10 * goal.coarsest_steps * goal.pilot_samples)
+  claim (fails BudgetTooSmall) == is_underfunded(goal, goal.coarsest_steps, earlier)
   claim before Ladder<n>.add_level(ladder) {
     ladder.rungs.size < 3 or summarize(ladder, goal.weak_order).bias > goal.tolerance / 2.0.sqrt()
   }
@@ -82,16 +88,20 @@ pub fn to_goal<n>(
       and identical(report, Report { ..found, routes: report.routes })
   }
 
-  var ladder = pilot(goal, date_count, simulate)
+  var ladder = match earlier {
+    some(report) => carry_on(report, goal, date_count, simulate)
+    none => pilot(goal, date_count, simulate)
+  }
+
   loop {
-    invariant draw_sample.calls.size == ladder.samples()
+    invariant samples_in(earlier) + draw_sample.calls.size == ladder.samples()
     invariant every rung in ladder.rungs { rung.moments.count >= goal.pilot_samples }
     invariant ladder.has_noted_the_ends()
     decreases ladder.steps_left()
 
     var report = summarize(ladder, goal.weak_order)
     if overflowing_level(report.levels) is some(level) { fail NotFinite { level } }
-    prove is_sound(report, goal)
+    prove is_sound(report, goal, earlier)
     match next_move(report, goal) {
       :sample(counts) => sample_levels(edit ladder, counts, simulate)
       :add_level(count) => {
@@ -103,12 +113,14 @@ pub fn to_goal<n>(
       }
       :finish => {
         is_flat = report.levels.all(level => level.variance == 0.0)
-        report.routes = ladder.routes()
+        report.routes = routes_of(ladder, earlier)
         if is_flat and report.routes.levels.is_empty() { fail NoVariance { report } }
         prove if is_flat { paths_were_alike<n>() }
         return report
       }
-      :give_up => fail OutOfBudget { report: Report { ..report, routes: ladder.routes() } }
+      :give_up => fail OutOfBudget {
+        report: Report { ..report, routes: routes_of(ladder, earlier) },
+      }
     }
 
     // Every round spends some of the budget, which is why a run ends.
@@ -150,6 +162,38 @@ fn pilot<n>(
   prove first <= goal.pilot_samples and second <= goal.pilot_samples and third <= goal.pilot_samples
   prove first == goal.pilot_samples and second == goal.pilot_samples and third == goal.pilot_samples
   ladder
+}
+
+// Starts from an earlier run's samples, and tops up any level that has fewer than this goal's
+// pilot.
+fn carry_on<n>(
+  earlier: Report,
+  goal: Goal,
+  date_count: Size,
+  simulate: fn(Grid, edit Trail<n>) -> Sample<n>,
+) -> Ladder<n> {
+  if not earlier.has_possible_table() { panic("no run could have made the earlier report's table") }
+  if earlier.levels[0].steps_per_path != goal.coarsest_steps {
+    panic("the earlier report's level 0 has a different number of steps than this run's")
+  }
+
+  counts = earlier.levels.map(level => Count(max(goal.pilot_samples - level.samples, 0)))
+  var steps_left = goal.budget - earlier.steps
+  if steps_left < 0 { fail BudgetTooSmall {} }
+  for i, level in earlier.levels {
+    if counts[i] > steps_left / level.steps_per_sample { fail BudgetTooSmall {} }
+    steps_left -= counts[i] * level.steps_per_sample
+  }
+
+  var ladder = ladder_from<n>(earlier, goal.budget, date_count)
+  sample_levels(edit ladder, counts, simulate)
+  ladder
+}
+
+// If the earlier paths varied, or may have, then so have the run's, whatever the new ones did.
+fn routes_of<n>(ladder: Ladder<n>, earlier: Report?) -> Routes {
+  report = earlier else return ladder.routes()
+  if report.routes.levels.is_empty() { Routes {} } else { ladder.routes(report.routes) }
 }
 
 // Adds so many samples to each level, or as many as the budget has room for.
@@ -208,16 +252,33 @@ pub spec fn paths_were_alike<n>() -> Bool {
   }
 }
 
+// The budget won't pay for the first three pilots, or for the earlier steps and what it takes to
+// bring the earlier levels up to this goal's pilot.
+pub spec fn is_underfunded(goal: Goal, coarsest_steps: Int, earlier: Report?) -> Bool {
+  match earlier {
+    some(report) => goal.budget < report.steps + top_up_cost(report.levels, goal.pilot_samples)
+    none => goal.budget < 10 * coarsest_steps * goal.pilot_samples
+  }
+}
+
+spec fn top_up_cost(levels: [Level], pilot_samples: Int) -> Int {
+  levels.sum(level => max(pilot_samples - level.samples, 0) * level.steps_per_sample)
+}
+
 // What holds of every report, however its run ended.
-pub spec fn is_sound(report: Report, goal: Goal) -> Bool {
-  accounts_for(report, goal.budget)
+pub spec fn is_sound(report: Report, goal: Goal, earlier: Report?) -> Bool {
+  accounts_for(report, goal.budget, earlier)
     and report.estimate.is_finite()
     and every level in report.levels { level.samples >= goal.pilot_samples }
 }
 
-// The table counts every sample that was drawn, and their steps fit the budget.
-spec fn accounts_for(report: Report, budget: Int) -> Bool {
-  draw_sample.calls.size == report.levels.sum(level => level.samples)
+// The table counts every sample, earlier or newly drawn, and their steps fit the budget.
+spec fn accounts_for(report: Report, budget: Int, earlier: Report?) -> Bool {
+  samples_in(earlier) + draw_sample.calls.size == report.levels.sum(level => level.samples)
     and report.steps == report.levels.sum(level => level.samples * level.steps_per_sample)
     and report.steps <= budget
+}
+
+spec fn samples_in(earlier: Report?) -> Int {
+  if earlier is some(report) { report.levels.sum(level => level.samples) } else { 0 }
 }

@@ -906,3 +906,85 @@ test "a table and its steps are enough to carry on from, but not to believe a va
   expect without_calls(goal, rebuilt(rough_growth())) fails NoVariance { report }
     and report == rough_growth()
 }
+
+// Euler's method is exact here, so two outcomes in a row that agree are a pair's, and not level
+// 0's.
+test "a level's figures are those of its outcomes in both runs together" {
+  var rng = random.new(1), outcomes = List<F64>(), earlier: Report? = none
+  for tolerance in [0.05, 0.005] {
+    before = outcomes.size
+    found = estimate(
+      start: 0.0,
+      duration: 1.0,
+      drift: (_, _) => 0.0,
+      noise: (_, _) => 1.0,
+      outcome: x => {
+        is_pair = outcomes.last() is some(previous) and previous.is_near(x, 1e-13)
+        if is_pair { _ = outcomes.pop() } else { outcomes.push(x) }
+        x
+      },
+      goal: Goal { ..usual, tolerance },
+      normal: () => rng.normal(),
+      earlier: earlier,
+    )
+
+    mean = outcomes.sum() / F64(outcomes.size)
+    variance = outcomes.sum(x => (x - mean) * (x - mean)) / F64(outcomes.size - 1)
+    level = found.levels[0]
+    expect level.samples == outcomes.size and outcomes.size > before
+    expect level.mean.is_near(mean, 1e-9) and level.variance.is_near(variance, 1e-9)
+    earlier = found
+  }
+}
+
+fn monthly_barrier(dates: [F64], goal: Goal, earlier: Report?, seed: Int) -> Report {
+  var rng = random.new(seed)
+  estimate_system_with_dates(
+    start: [100.0, 1.0],
+    duration: 1.0,
+    drift: (_, [price, _]) => [0.05 * price, 0.0],
+    noise: (_, [price, _]) => [[0.2 * price], [0.0]],
+    dates: dates,
+    action: (_, _, [price, alive]) => [price, if price < 95.0 { 0.0 } else { alive }],
+    outcome: [price, alive] => (-0.05).exp() * alive * max(price - 100.0, 0.0),
+    goal: goal,
+    normal: () => rng.normal(),
+    earlier: earlier,
+  )
+}
+
+test "with dates, it's level 0's steps that have to match, and a bad date comes first" {
+  months = even_dates(12)
+  first = monthly_barrier(months, Goal { ..usual, tolerance: 0.2 }, none, 1)
+  twelve = Goal { ..usual, tolerance: 0.05, coarsest_steps: 12 }
+  second = monthly_barrier(months, twelve, first, 2)
+  expect second.levels[0].steps_per_path == 12 and second.estimate.is_near(7.8309, 0.15)
+
+  thirteen = Goal { ..twelve, coarsest_steps: 13 }
+  expect monthly_barrier([0.5, 0.5], thirteen, first, 2) fails BadDate { index: 1 }
+  sim.allow_panics(1)
+  expect tasks.isolated(() => monthly_barrier(months, thirteen, first, 2)) fails tasks.StopReport(_)
+  expect runtime.last_stop() is some(stop) and stop.message.contains("a different number of steps")
+}
+
+// The date wipes the state, so only there can paths be told apart.
+fn wiped(draw: F64, pilot_samples: PilotSamples, earlier: Report?) -> Report {
+  estimate_with_dates(
+    start: 0.0,
+    duration: 1.0,
+    drift: (_, _) => 0.0,
+    noise: (_, _) => 1.0,
+    dates: [1.0],
+    action: (_, _, _) => 0.0,
+    outcome: x => x,
+    goal: Goal { ..usual, pilot_samples },
+    normal: () => draw,
+    earlier: earlier,
+  )
+}
+
+test "paths have varied if the two runs reached a date apart" {
+  first = wiped(1.0, 2, none)
+  expect wiped(1.0, 3, first).steps == 120
+  expect wiped(2.0, 3, first) fails NoVariance(_)
+}

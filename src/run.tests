@@ -3,8 +3,8 @@ import ./ends { Route }
 import ./helpers { worth }
 
 // Makes a run whose paths all end alike, from just its samples' values.
-fn run_with(goal: Goal, value_of: fn(Grid) -> F64) -> Report {
-  to_goal<1>(goal, 0, (grid, edit _) => worth(value_of(grid)))
+fn run_with(goal: Goal, value_of: fn(Grid) -> F64, earlier: Report? = none) -> Report {
+  to_goal<1>(goal, 0, (grid, edit _) => worth(value_of(grid)), earlier)
 }
 
 // Samples a made-up process, whose paths of n steps have a mean outcome of `bias / n`.
@@ -194,4 +194,67 @@ test "a report has each level's route if its paths were alike, even when it's ou
 
   routes = [4.0, 8.0, 16.0].map(end => Route { variables: [[1.0, 0.0], [2.0, end]] })
   expect report.routes.levels == if spread == 0.0 { routes } else { [] }
+}
+
+// One run of a chain. Its budget is `spare` more than the least that it can start with, less 2.
+data Leg { spare: u16, pilot_size: Small, precision: u8, eighths: Small }
+type Legs = List<Leg> where it.size <= 5
+
+// The model keeps every sample of the chain, by the steps in its fine path.
+test "a chain of runs keeps the rules, and counts each sample once" (
+  seed: u32,
+  bias: i8,
+  spread: u8,
+  legs: Legs,
+) {
+  var rng = random.new(seed), earlier: Report? = none, steps = 0
+  var seen = Map.of([2, 4, 8], fine => (fine, List<F64>()))
+  for leg in legs {
+    pilot_samples = leg.pilot_size + 1
+    var least = 0, is_met = true
+    for fine, values in seen {
+      least += max(values.size, pilot_samples) * if fine == 2 { 2 } else { fine + fine / 2 }
+    }
+
+    goal = Goal {
+      tolerance: 50.0 / (1.0 + F64(leg.precision)),
+      budget: least + leg.spare - 2,
+      coarsest_steps: 2,
+      pilot_samples,
+      weak_order: F64(leg.eighths) / 8.0,
+    }
+
+    steps_before = steps
+    report = run_with(goal, grid => {
+      value = sample_of(grid, F64(bias), F64(spread), edit rng)
+      seen.get_or_insert(grid.fine_steps(), []).push(value)
+      steps += grid.cost()
+      value
+    }, earlier) catch failure {
+      OutOfBudget(short) = failure else {
+        expect failure is BudgetTooSmall(_) and goal.budget < least and steps == steps_before
+        continue
+      }
+
+      is_met = false
+      short.report
+    }
+
+    expect least <= report.steps <= goal.budget and report.steps == steps
+    expect is_met == (max(report.sampling_error, report.bias) <= goal.tolerance / 2.0.sqrt())
+    expect report.levels.map(level => Int(level.steps_per_path)) == seen.keys()
+    for i, values in seen.values() {
+      mean = values.sum() / F64(values.size)
+      variance = values.sum(value => (value - mean).powi(2)) / F64(values.size - 1)
+      level = report.levels[i]
+      expect level.samples == values.size and level.samples >= pilot_samples
+      expect level.mean.is_near(mean, 1e-9) and level.variance.is_near(variance, 1e-7)
+    }
+
+    if is_met {
+      expect run_with(goal, _ => panic("the goal is met"), report) == report
+    }
+
+    earlier = report
+  }
 }

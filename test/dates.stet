@@ -28,6 +28,7 @@ fn monthly(
   outcome: fn(F64, F64) -> F64,
   goal: Goal,
   edit rng: Rng,
+  earlier: Report? = none,
 ) -> Report {
   mlmc.estimate_system_with_dates(
     start: [100.0, first],
@@ -39,6 +40,7 @@ fn monthly(
     outcome: [x, a] => outcome(x, a),
     goal: goal,
     normal: () => rng.normal(),
+    earlier: earlier,
   )
 }
 
@@ -46,8 +48,20 @@ fn geometric_average(goal: Goal, edit rng: Rng) -> Report {
   monthly(0.0, (x, a) => a + x.ln() / 12.0, (_, a) => call(a.exp()), goal, edit rng)
 }
 
-fn barrier(goal: Goal, edit rng: Rng) -> Report {
-  monthly(1.0, (x, a) => if x < 95.0 { 0.0 } else { a }, (x, a) => a * call(x), goal, edit rng)
+fn barrier(goal: Goal, edit rng: Rng, earlier: Report? = none) -> Report {
+  monthly(
+    1.0,
+    (x, a) => if x < 95.0 { 0.0 } else { a },
+    (x, a) => a * call(x),
+    goal,
+    edit rng,
+    earlier,
+  )
+}
+
+fn barrier_carried_on(goal: Goal, edit rng: Rng) -> Report {
+  rough = barrier(Goal { ..goal, tolerance: 0.2 }, edit rng)
+  barrier(goal, edit rng, rough)
 }
 
 // These options have little bias, and the bias figure is mostly the standard error that's added to
@@ -70,7 +84,8 @@ fn main() -> u8 {
   verdicts = [
     is_accurate("a volatility that changes", 11.5224, changing_volatility),
     is_accurate("a monthly average", 5.9402, geometric_average),
-    is_accurate("a monthly barrier", 7.8309, barrier),
+    is_accurate("a monthly barrier", 7.8309, (goal, edit rng) => barrier(goal, edit rng)),
+    is_accurate("that barrier, carried on", 7.8309, barrier_carried_on),
   ]
 
   if verdicts.has(false) { 1 } else { 0 }

@@ -15,7 +15,12 @@ pub fn aiming_at(tolerance: Tolerance) -> Goal { Goal { tolerance, budget: 1_000
 pub fn normal_cdf(x: F64) -> F64 { (-x / 2.0.sqrt()).erfc() / 2.0 }
 
 // Geometric Brownian motion from 100, with a drift of 5% and a volatility of 20%, after a year.
-pub fn share(outcome: fn(F64) -> F64, goal: Goal, edit rng: Rng) -> Report {
+pub fn share(
+  outcome: fn(F64) -> F64,
+  goal: Goal,
+  edit rng: Rng,
+  earlier: Report? = none,
+) -> Report {
   mlmc.estimate(
     100.0,
     1.0,
@@ -24,6 +29,7 @@ pub fn share(outcome: fn(F64) -> F64, goal: Goal, edit rng: Rng) -> Report {
     outcome,
     goal,
     () => rng.normal(),
+    earlier,
   )
 }
 

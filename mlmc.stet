@@ -68,8 +68,8 @@ pub fn estimate(
   claim terminates
 
   // It makes one run of a system of one variable, and returns that run's report as it is.
-  claim before estimate_system(duration: span, goal: given) {
-    identical(span, duration) and identical(given, goal)
+  claim before estimate_system(duration: span, goal: given, earlier: past) {
+    identical(span, duration) and identical(given, goal) and identical(past, earlier)
   }
 
   claim estimate_system.calls.size == 1
@@ -145,7 +145,10 @@ pub fn estimate_system<n, m>(
 
   // It makes one run toward the caller's goal, and returns that run's report as it is.
   claim run.to_goal.calls.size == 1
-  claim before run.to_goal(given, _, _) { identical(given, goal) }
+  claim before run.to_goal(given, _, _, past) {
+    identical(given, goal) and identical(past, earlier)
+  }
+
   claim if succeeds { last run.to_goal returned found and identical(result, found) }
   claim if fails OutOfBudget(failure) {
     every run.to_goal failed problem { problem is OutOfBudget(found) and identical(failure, found) }
@@ -206,8 +209,11 @@ pub fn estimate_with_dates(
   claim terminates
 
   // It makes one run of a system of one variable, and returns that run's report as it is.
-  claim before estimate_system_with_dates(duration: span, dates: days, goal: given) {
-    identical(span, duration) and identical(days, dates) and identical(given, goal)
+  claim before estimate_system_with_dates(duration: span, dates: days, goal: given, earlier: past) {
+    identical(span, duration)
+      and identical(days, dates)
+      and identical(given, goal)
+      and identical(past, earlier)
   }
 
   claim estimate_system_with_dates.calls.size == 1
@@ -303,9 +309,10 @@ pub fn estimate_system_with_dates<n, m>(
   // It makes one run toward the caller's goal, from the calendar's steps, and returns that run's
   // report as it is.
   claim if are_in_order(dates, duration) { run.to_goal.calls.size == 1 }
-  claim before run.to_goal(given, _, _) {
+  claim before run.to_goal(given, _, _, past) {
     last Calendar.new returned made
       and identical(given, Goal { ..goal, coarsest_steps: made.steps })
+      and identical(past, earlier)
   }
 
   claim if succeeds { last run.to_goal returned found and identical(result, found) }

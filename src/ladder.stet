@@ -99,8 +99,12 @@ pub fn Ladder.steps_left(self) -> Int { @budget - @steps }
 // There are none if, at some level, two samples' paths ended or reached a date in different states.
 // `earlier` has the routes of the samples that were restored.
 pub fn Ladder.routes(self, earlier: Routes = Routes {}) -> Routes {
+  claim result.levels.is_empty() or result.starts_with(earlier) and @keeps_to(result, @rungs.size)
+
   var routes = earlier
   for level, rung in @rungs {
+    invariant routes.starts_with(earlier) and @keeps_to(routes, level)
+
     if level < routes.levels.size and rung.ends is :unseen { continue }
 
     route = shared_route(rung.arrivals, rung.ends) else return Routes {}
@@ -114,11 +118,32 @@ pub fn Ladder.routes(self, earlier: Routes = Routes {}) -> Routes {
   routes
 }
 
+// At each of the first so many levels, any paths that the ladder has noted took that level's route.
+pub spec fn Ladder.keeps_to(self, routes: Routes, count: Int) -> Bool {
+  count <= routes.levels.size and count <= @rungs.size and every i in 0..count {
+    @rungs[i].ends is :unseen or routes.levels[i].is_shared(@rungs[i].arrivals, @rungs[i].ends)
+  }
+}
+
 // Each sample that a call has drawn so far is in its level's record of where the paths went.
 pub spec fn Ladder.has_noted_the_ends(self) -> Bool {
-  every draw_sample<n>(grid, reached, _) returned sample {
-    any rung in @rungs {
-      rung.grid == grid and rung.ends.allows(sample.end) and rung.arrivals.allows(reached)
+  every draw_sample<n>(grid, reached, _) returned sample { @allows(grid, reached, sample.end) }
+}
+
+// Says that a sample of this grid may have had this trail and this end.
+pub spec fn Ladder.allows(self, grid: Grid, trail: Trail<n>, end: [F64; n]) -> Bool {
+  any rung in @rungs {
+    rung.grid == grid and rung.ends.allows(end) and rung.arrivals.allows(trail)
+  }
+}
+
+// A ladder that has routes allows only one path for each grid.
+pub proof fn routes_leave_one_path<n>(ladder: Ladder<n>, routes: Routes) {
+  require ladder.keeps_to(routes, ladder.rungs.size)
+
+  claim every grid: Grid, trail: Trail<n>, end: [F64; n], other_trail: Trail<n>, other_end: [F64; n] {
+    if ladder.allows(grid, trail, end) and ladder.allows(grid, other_trail, other_end) {
+      end == other_end and trail == other_trail
     }
   }
 }
@@ -149,6 +174,12 @@ pub fn Ladder.add_level(edit self) {
 pub fn Ladder.restore(edit self, level: Int, moments: Moments) {
   require 0 <= level < @rungs.size, @rungs[level].moments.count == 0
   require moments.count * @rungs[level].cost <= @steps_left()
+
+  spec rung = old @rungs[level]
+
+  claim identical(@rungs, (old @rungs).with_item_at(level, Rung { ..rung, moments }))
+  claim @budget == old @budget and @steps == old @steps + moments.count * rung.cost
+  claim @samples() == (old self).samples() + moments.count
 
   @steps += moments.count * @rungs[level].cost
   @rungs[level].moments = moments

@@ -63,15 +63,33 @@ pub fn summarize<n>(ladder: Ladder<n>, weak_order: WeakOrder) -> Report {
 
 // This undoes `summarize`, so that a run can add to the report's samples.
 pub fn ladder_from<n>(report: Report, budget: Int, date_count: Size) -> Ladder<n> {
-  require report.has_possible_table(), report.steps <= budget
+  proved require is_possible(report) and report.steps <= budget
+
+  claim result.budget == budget and result.steps == report.steps
+  claim result.samples() == report.levels.sum(level => level.samples)
+  claim result.rungs.size == report.levels.size
+  claim every i, level in report.levels { is_restored(result.rungs[i], level) }
 
   var ladder = Ladder<n>.new(report.levels[0].steps_per_path, budget, date_count)
   for index, level in report.levels {
+    invariant ladder.budget == budget and ladder.rungs.size == max(index, 1)
+    invariant ladder.steps == report.levels[..index].sum(row => row.samples * row.steps_per_sample)
+    invariant ladder.samples() == report.levels[..index].sum(row => row.samples)
+    invariant ladder.rungs[0].grid == :single(report.levels[0].steps_per_path)
+    invariant every i in 0..index { is_restored(ladder.rungs[i], report.levels[i]) }
+
     if index > 0 { ladder.add_level() }
     ladder.restore(index, Moments.restored(level.samples, level.mean, level.variance))
   }
 
   ladder
+}
+
+spec fn is_restored<n>(rung: Rung<n>, level: Level) -> Bool {
+  rung.grid.fine_steps() == level.steps_per_path
+    and rung.cost == level.steps_per_sample
+    and rung.moments.count == level.samples
+    and identical(rung.moments.mean, level.mean)
 }
 
 // The estimated root mean square error, which is what a tolerance limits.
@@ -92,6 +110,8 @@ pub fn overflowing_level(levels: [Level]) -> Int? {
 
 // Returns false if no run could have made this table, or counted these steps for it.
 pub fn Report.has_possible_table(self) -> Bool {
+  claim if result { is_possible(self) }
+
   if @levels.size < 3 or overflowing_level(@levels) is not none { return false }
 
   var steps = i128(0)
@@ -104,6 +124,20 @@ pub fn Report.has_possible_table(self) -> Bool {
   }
 
   steps == @steps
+}
+
+// It has three levels or more, each of which corrects the one before, and its steps are their
+// total.
+pub spec fn is_possible(report: Report) -> Bool {
+  levels = report.levels
+  levels.size >= 3
+    and report.steps == levels.sum(level => level.samples * level.steps_per_sample)
+    and every i, level in levels {
+      coarse = if i == 0 { 0 } else { levels[i - 1].steps_per_path }
+      (i == 0 or level.steps_per_path == 2 * coarse)
+        and level.steps_per_sample == level.steps_per_path + coarse
+        and level.samples >= 2
+    }
 }
 
 // A run fails if a level's squared deviations add up to more than a float holds.

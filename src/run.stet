@@ -1,9 +1,9 @@
 // Takes a run from its pilot samples, or from an earlier report, to its own report.
 
 import ./ends { Routes, Trail }
-import ./ladder { Grid, Ladder, NotFinite, Sample, draw_sample }
+import ./ladder { Grid, Ladder, NotFinite, Rung, Sample, draw_sample, routes_leave_one_path }
 import ./plan { Count, Goal, next_move }
-import ./report { Level, Report, ladder_from, overflowing_level, summarize }
+import ./report { Level, Report, is_possible, ladder_from, overflowing_level, summarize }
 
 // A run starts with level 0 and the two corrections that it takes to estimate the bias.
 const first_levels = 3
@@ -66,9 +66,22 @@ pub fn to_goal<n>(
       and is_sound(report, goal, earlier)
   }
 
+  // So that holds over a chain of runs too.
+  claim if succeeds and has_no_variance(result) { not result.routes.levels.is_empty() }
+  claim if succeeds { has_true_routes<n>(result, earlier) }
+  claim if fails OutOfBudget { report } { has_true_routes<n>(report, earlier) }
+  claim if fails NoVariance { report } { report.routes.levels.is_empty() }
+
+  // Any other earlier report panics, even if the budget is too small.
+  claim if earlier is some(report) {
+    is_possible(report) and report.levels[0].steps_per_path == goal.coarsest_steps
+  }
+
   claim (fails BudgetTooSmall) == is_underfunded(goal, goal.coarsest_steps, earlier)
+  claim if fails BudgetTooSmall(_) { draw_sample never called }
   claim before Ladder<n>.add_level(ladder) {
-    ladder.rungs.size < 3 or summarize(ladder, goal.weak_order).bias > goal.tolerance / 2.0.sqrt()
+    ladder.rungs.size < (earlier?.levels.size else 3)
+      or summarize(ladder, goal.weak_order).bias > goal.tolerance / 2.0.sqrt()
   }
 
   // However it ends, its figures are the latest summary's, at the goal's weak order.
@@ -95,6 +108,7 @@ pub fn to_goal<n>(
 
   loop {
     invariant samples_in(earlier) + draw_sample.calls.size == ladder.samples()
+    invariant if earlier is some(given) { holds_levels_of(ladder, given) }
     invariant every rung in ladder.rungs { rung.moments.count >= goal.pilot_samples }
     invariant ladder.has_noted_the_ends()
     decreases ladder.steps_left()
@@ -114,12 +128,18 @@ pub fn to_goal<n>(
       :finish => {
         is_flat = report.levels.all(level => level.variance == 0.0)
         report.routes = routes_of(ladder, earlier)
+        prove has_true_routes<n>(report, earlier)
         if is_flat and report.routes.levels.is_empty() { fail NoVariance { report } }
-        prove if is_flat { paths_were_alike<n>() }
+        prove if is_flat { paths_were_alike<n>() } by {
+          routes_leave_one_path(ladder, report.routes)
+        }
+
         return report
       }
-      :give_up => fail OutOfBudget {
-        report: Report { ..report, routes: routes_of(ladder, earlier) },
+      :give_up => {
+        report.routes = routes_of(ladder, earlier)
+        prove has_true_routes<n>(report, earlier)
+        fail OutOfBudget { report }
       }
     }
 
@@ -134,6 +154,7 @@ fn pilot<n>(
   simulate: fn(Grid, edit Trail<n>) -> Sample<n>,
 ) -> Ladder<n> {
   claim (fails BudgetTooSmall) == (goal.budget < 10 * goal.coarsest_steps * goal.pilot_samples)
+  claim if fails BudgetTooSmall(_) { draw_sample never called }
   claim if succeeds {
     result.budget == goal.budget
       and draw_sample.calls.size == result.samples()
@@ -172,26 +193,64 @@ fn carry_on<n>(
   date_count: Size,
   simulate: fn(Grid, edit Trail<n>) -> Sample<n>,
 ) -> Ladder<n> {
+  claim is_possible(earlier) and earlier.levels[0].steps_per_path == goal.coarsest_steps
+  claim (fails BudgetTooSmall) == is_underfunded(goal, goal.coarsest_steps, earlier)
+  claim if fails BudgetTooSmall(_) { draw_sample never called }
+  claim if succeeds {
+    result.budget == goal.budget
+      and samples_in(earlier) + draw_sample.calls.size == result.samples()
+      and holds_levels_of(result, earlier)
+      and result.has_noted_the_ends()
+  }
+
+  claim if succeeds {
+    every rung in result.rungs { rung.moments.count >= goal.pilot_samples }
+  }
+
   if not earlier.has_possible_table() { panic("no run could have made the earlier report's table") }
   if earlier.levels[0].steps_per_path != goal.coarsest_steps {
     panic("the earlier report's level 0 has a different number of steps than this run's")
   }
 
-  counts = earlier.levels.map(level => Count(max(goal.pilot_samples - level.samples, 0)))
-  var steps_left = goal.budget - earlier.steps
-  if steps_left < 0 { fail BudgetTooSmall {} }
-  for i, level in earlier.levels {
-    if counts[i] > steps_left / level.steps_per_sample { fail BudgetTooSmall {} }
-    steps_left -= counts[i] * level.steps_per_sample
-  }
+  top_up = earlier.levels.sum(level => i128(shortfall(level, goal)) * level.steps_per_sample)
+  if goal.budget < earlier.steps + top_up { fail BudgetTooSmall {} }
 
   var ladder = ladder_from<n>(earlier, goal.budget, date_count)
-  sample_levels(edit ladder, counts, simulate)
+  sample_levels(edit ladder, earlier.levels.map(level => shortfall(level, goal)), simulate)
+  proof a_short_level_leaves_room(ladder.rungs, earlier.levels, goal.pilot_samples)
   ladder
+}
+
+fn shortfall(level: Level, goal: Goal) -> Count { max(goal.pilot_samples - level.samples, 0) }
+
+// While any level is short of its pilot, the cost of the top-up has room for one more of its
+// samples.
+proof fn a_short_level_leaves_room<n>(rungs: [Rung<n>], levels: [Level], pilot_samples: Int) {
+  require rungs.size == levels.size
+  require every i, rung in rungs {
+    rung.cost == levels[i].steps_per_sample
+      and rung.moments.count <= max(levels[i].samples, pilot_samples)
+  }
+
+  spec room = levels.sum(level => level.samples * level.steps_per_sample)
+    + top_up_cost(levels, pilot_samples)
+    - rungs.sum(rung => rung.moments.count * rung.cost)
+
+  claim room >= 0
+  claim every rung in rungs { rung.moments.count >= pilot_samples or rung.cost <= room }
+
+  last = rungs.size - 1
+  if last >= 0 {
+    a_short_level_leaves_room(rungs[..last], levels[..last], pilot_samples)
+  }
 }
 
 // If the earlier paths varied, or may have, then so have the run's, whatever the new ones did.
 fn routes_of<n>(ladder: Ladder<n>, earlier: Report?) -> Routes {
+  claim if not result.levels.is_empty() {
+    keeps_routes_of(result, earlier) and ladder.keeps_to(result, ladder.rungs.size)
+  }
+
   report = earlier else return ladder.routes()
   if report.routes.levels.is_empty() { Routes {} } else { ladder.routes(report.routes) }
 }
@@ -252,6 +311,27 @@ pub spec fn paths_were_alike<n>() -> Bool {
   }
 }
 
+// A report only has routes if any earlier one did. It keeps those, and each new path took its
+// level's.
+pub spec fn has_true_routes<n>(report: Report, earlier: Report?) -> Bool {
+  routes = report.routes
+  if not routes.levels.is_empty() {
+    keeps_routes_of(routes, earlier)
+      and report.levels.size <= routes.levels.size
+      and every draw_sample<n>(grid, trail, _) returned sample {
+        any i, level in report.levels {
+          grid.is_charged(level.steps_per_sample) and routes.levels[i].is_taken(trail, sample.end)
+        }
+      }
+  }
+}
+
+spec fn keeps_routes_of(routes: Routes, earlier: Report?) -> Bool {
+  if earlier is some(report) {
+    not report.routes.levels.is_empty() and routes.starts_with(report.routes)
+  }
+}
+
 // The budget won't pay for the first three pilots, or for the earlier steps and what it takes to
 // bring the earlier levels up to this goal's pilot.
 pub spec fn is_underfunded(goal: Goal, coarsest_steps: Int, earlier: Report?) -> Bool {
@@ -268,6 +348,7 @@ spec fn top_up_cost(levels: [Level], pilot_samples: Int) -> Int {
 // What holds of every report, however its run ended.
 pub spec fn is_sound(report: Report, goal: Goal, earlier: Report?) -> Bool {
   accounts_for(report, goal.budget, earlier)
+    and (if earlier is some(given) { builds_on(report, given) })
     and report.estimate.is_finite()
     and every level in report.levels { level.samples >= goal.pilot_samples }
 }
@@ -281,4 +362,20 @@ spec fn accounts_for(report: Report, budget: Int, earlier: Report?) -> Bool {
 
 spec fn samples_in(earlier: Report?) -> Int {
   if earlier is some(report) { report.levels.sum(level => level.samples) } else { 0 }
+}
+
+// Each earlier level is still in the table, with the same steps and at least as many samples.
+spec fn builds_on(report: Report, earlier: Report) -> Bool {
+  earlier.levels.size <= report.levels.size and every i, level in earlier.levels {
+    report.levels[i].steps_per_sample == level.steps_per_sample
+      and report.levels[i].samples >= level.samples
+  }
+}
+
+// The same, of a run that's under way.
+spec fn holds_levels_of<n>(ladder: Ladder<n>, earlier: Report) -> Bool {
+  earlier.levels.size <= ladder.rungs.size and every i, level in earlier.levels {
+    ladder.rungs[i].cost == level.steps_per_sample
+      and ladder.rungs[i].moments.count >= level.samples
+  }
 }

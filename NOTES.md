@@ -44,7 +44,5 @@
 - A step that comes before a date is given a time before that date, even where two dates are so close that the time would round up to the later one.
 - With a duration of 0, a date at 0 acts once, before the steps.
 - On each date, a pair's fine path acts before its coarse one.
-- A run that carries on starts with the earlier report's levels and samples, and goes on as any run would. It works out the estimate and both errors afresh, at its own weak order, and takes no step if they meet its goal and every level has its pilot.
-- An earlier report is the caller's bug, and panics, if its level 0 has other steps than this run's would, or if no run could have made its table. `BadDate` comes first, then these, then the budget.
-- A run's table has three levels or more, whose steps double and are charged as a run charges them. Each has at least two samples, and a variance that isn't negative and didn't overflow. Its means have a finite sum, and its steps add up to the report's.
+- An earlier report panics unless its table is one that a run could make. That has three levels or more, whose steps double and are charged as a run charges them. Each has at least two samples, and a variance that isn't negative and didn't overflow. Its means have a finite sum, and its steps add up to the report's.
 - It's up to the user that an earlier report is of the same equation and dates, and that the random numbers are new. README.md has to say so, and that starting again from the same seed counts samples twice.

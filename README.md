@@ -47,7 +47,7 @@ level  steps/path    samples       mean   variance       steps
 
 Those are the report's fields `estimate`, `sampling_error`, `bias`, `steps` and `levels`. Its `total_error()` combines the two errors.
 
-`estimate_system` does the same for an array of variables and several sources of noise. To average something along the path, give it a variable whose drift is that thing. [demo/main.stet](demo/main.stet) has a system, and shows how to carry on when the budget runs out. Build it with `stet build demo/main.stet -o tmp/demo`.
+`estimate_system` does the same for an array of variables and several sources of noise. To average something along the path, give it a variable whose drift is that thing. [demo/main.stet](demo/main.stet) has a system, and shows how to make do with the report so far when the budget runs out. Build it with `stet build demo/main.stet -o tmp/demo`.
 
 ## Dates
 
@@ -99,6 +99,63 @@ level  steps/path  samples        mean   variance      steps
 - A variable that an action leaves equal to what it was loses none of its small steps. One that it changes goes on from exactly the value returned, so it can lose up to half its last digit on each such date, and the tolerance has to be well above the total.
 - An action is never given a state that's infinite or NaN.
 
+## Carrying on
+
+All four functions take an optional last argument, `earlier`, which is a report of the same problem. The run starts with that report's levels and samples as its own, and goes on toward the new goal. This program runs out of budget, and then takes only the steps that it still needs.
+
+```stet
+import numerics/mlmc { Goal, OutOfBudget, Report }
+import random
+
+fn option_price(goal: Goal, edit rng: random.Rng, earlier: Report? = none) -> Report {
+  discount = (-0.05).exp()
+  mlmc.estimate(
+    start: 100.0,
+    duration: 1.0,
+    drift: (_, price) => 0.05 * price,
+    noise: (_, price) => 0.2 * price,
+    outcome: price => discount * max(price - 100.0, 0.0),
+    goal: goal,
+    normal: () => rng.normal(),
+    earlier: earlier,
+  )
+}
+
+fn main() {
+  var rng = random.new(2027)  // Both runs draw from this, so the second gets new numbers.
+  goal = Goal { tolerance: 0.01, budget: 30_000_000 }
+  report = option_price(goal, edit rng) catch OutOfBudget(failure) {
+    Console.print("{failure}\n")
+    option_price(Goal { ..goal, budget: 100_000_000 }, edit rng, failure.report)
+  }
+
+  Console.print("{report}")
+}
+```
+
+```text
+the budget ran out after 29999996 steps, with an error of 0.008775684208737254
+
+estimate        10.453594288617898
+sampling error  6.931e-03
+bias            3.104e-03
+steps           33,319,096
+
+level  steps/path    samples       mean   variance       steps
+    0           4  5,903,872  1.042e+01  2.009e+02  23,615,488
+    1           8    198,262  2.036e-02  6.820e-01   2,379,144
+    2          16    100,704  8.420e-03  3.510e-01   2,416,896
+    3          32     50,933  5.637e-03  1.799e-01   2,444,784
+    4          64     25,654  1.217e-03  9.125e-02   2,462,784
+```
+
+- **It's up to you that the equation, the outcome and the dates are the same, and that the random numbers are new.** Nothing can check that. Starting again from the same seed counts samples twice, so the errors look smaller than they are. Go on with the same generator, or use another seed.
+- **The budget and the report's steps include the earlier steps.**
+- The new report covers the old and new samples together, with both errors worked out afresh at the new goal's `weak_order`. If that goal is already met, the run takes no step. Any report can be carried on from, whether its run succeeded or failed.
+- A larger `pilot_samples` first brings every earlier level up to it. That's how to carry on after `NoVariance`, which the run fails with again while no sample has differed.
+- It panics if the report's level 0 has a different number of steps than this run's would, or if no run could have made its table, or its `steps` aren't that table's total. `BadDate` comes first, then these, then the budget.
+- To save a report, keep its `steps` and `levels`, which are all the figures that a run reads. Its `routes` remember where its paths went if they were all alike, and are neither printed nor compared. A report that you rebuild has none, so its paths are taken to have varied. That only matters if every variance is 0, when the run fails with `NoVariance`.
+
 ## The goal
 
 | Field | Default | Meaning |
@@ -112,9 +169,9 @@ level  steps/path  samples        mean   variance      steps
 | Failure | When |
 |-|-|
 | `BadDate { index }` | That date is the first that isn't from 0 to `duration`, or isn't later than the one before. This comes before the budget is checked or any of your functions is called. Only the functions that take dates have this failure. |
-| `BudgetTooSmall` | The budget is under the cost of the first three levels' pilots, which is `10 * pilot_samples` times the steps in a path of level 0. Without dates, those are `coarsest_steps`. |
+| `BudgetTooSmall` | The budget is under the cost of the first three levels' pilots, which is `10 * pilot_samples` times the steps in a path of level 0. Without dates, those are `coarsest_steps`. Or it's under an earlier report's steps, plus those that bring its levels up to `pilot_samples`. None of your functions is called. |
 | `OutOfBudget { report }` | The tolerance wasn't met, and what's left of the budget won't pay for the next samples. If those are a finer level's pilot, over half of it may be left. The report has the estimate so far, and its errors. |
-| `NoVariance { report }` | The run would have succeeded with every variance 0, though at some level two samples' paths ended in different states, or reached the same date in different states. For a pair, the fine path counts. The outcome may be too rare for the pilot, so raise `pilot_samples`. If you know that it's constant, or that the noise can't reach it, use the report, which is the one that the run would have returned. |
+| `NoVariance { report }` | The run would have succeeded with every variance 0, though at some level two samples' paths ended in different states, or reached the same date in different states. For a pair, the fine path counts, and so do an earlier report's paths. The outcome may be too rare for the pilot, so raise `pilot_samples`. If you know that it's constant, or that the noise can't reach it, use the report, which is the one that the run would have returned. |
 | `NotFinite { level }` | A path or an outcome was infinite or NaN, even if an action would have overwritten it, or a variance overflowed. Or the sum of the levels' means did, even in a run that's also out of budget, and `level` is the first whose mean takes it out of range. |
 
 The errors are estimates and not bounds, so a good run misses by more than the tolerance up to a third of the time. They're only honest if the goal suits the problem. If it doesn't, a run can succeed and be far off:
@@ -138,15 +195,18 @@ Floats have about 16 digits, and neither error figure counts that, so the tolera
 
 ## What's proved
 
-Of a run, with dates or without:
+Of a run, with dates or without, and whether or not it carries on:
 
 - The steps counted in its report never exceed the budget, whether it succeeds or fails with a report, and they're the total of its table.
-- The table counts every sample that was drawn. Each is asked for with its level's steps, and once drawn goes unchanged into that level's averaging and no other. The estimate is the sum of the levels' means.
-- Every level has at least `pilot_samples` samples, even one that's added late.
+- The table's samples add up to those that were drawn plus any earlier report's. Each new one is asked for with its level's steps, and once drawn goes unchanged into that level's averaging and no other. The estimate is the sum of the levels' means.
+- Each earlier level starts with its count and mean, and ends with at least as many samples, at the same steps each.
+- Every level has at least `pilot_samples` samples, even one that's added late or comes from an earlier report.
 - Each level's coarse path has as many steps as the fine path of the level before it.
-- After the first three, a level is added only when the estimated bias exceeds its share.
-- A run that succeeds has both estimated errors within their shares, and one that's out of budget doesn't. A budget is refused exactly when it can't pay for the pilots.
+- After the first three, or the earlier report's, a level is added only when the estimated bias exceeds its share.
+- A run that succeeds has both estimated errors within their shares, and one that's out of budget doesn't. A budget is refused exactly when it can't pay for the pilots and any earlier steps, and then no sample is drawn.
 - If it succeeds with every variance 0, then within each level all its samples' paths reached each date in the same state, and ended in the same state. One that fails with `NoVariance` has every variance 0, and both errors within their shares.
+- The same holds over a chain of runs. It only succeeds with every variance 0 if its report has routes. A report only has those if the earlier one did, they're unchanged, and every new path took its level's.
+- It only gets past an earlier report, even to refuse the budget, if that has this run's level 0, three levels or more whose steps double, two samples or more in each, and the right total of steps. That's checked on every call.
 - The estimate in its report is finite, because that's checked in every round.
 - It fails with `BadDate` exactly when a date is bad. It names the first, and takes no sample.
 - It comes to an end, if your functions do.
@@ -174,6 +234,8 @@ The compiler also checks, for a system of two variables with dates or without, t
 ## What's only tested
 
 - The arithmetic of means and variances, the two error figures, and where samples go, at weak orders of 1 and less.
+- That carrying on keeps the earlier variances, and takes no step for a goal that's met. Chains of up to five runs are compared with every sample and step that they took. Two options are each priced in two runs 100 times (test/carry_on.stet and test/dates.stet).
+- That an impossible mean or variance in an earlier report panics, and that a real report never does.
 - The join between the proofs of a run and those of a sample: that a run calls the sampling function once for each sample that it counts, and changes neither the steps that it asks for nor the answer. Tests compare a report's steps with the calls that `drift` gets, and repeat a run in huge and tiny units.
 - That `estimate` and `estimate_with_dates` pass on `start` as it is, and that all four functions pass on `normal` as it is.
 - That each period gets the right number of steps, which is compared with counting in whole days. The proofs about the budget and the paths take those numbers as given.

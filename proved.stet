@@ -17,9 +17,10 @@ pub fn with_any_draws(
   noise: fn(F64, F64) -> F64,
   outcome: fn(F64) -> F64,
   goal: Goal,
+  earlier: Report?,
   edit numbers: List<F64>,
 ) -> Report {
-  estimate(start, duration, drift, noise, outcome, goal, () => next_of(edit numbers))
+  estimate(start, duration, drift, noise, outcome, goal, () => next_of(edit numbers), earlier)
 }
 
 pub fn system_with_any_draws<n, m>(
@@ -29,9 +30,19 @@ pub fn system_with_any_draws<n, m>(
   noise: fn(F64, [F64; n]) -> [[F64; m]; n],
   outcome: fn([F64; n]) -> F64,
   goal: Goal,
+  earlier: Report?,
   edit numbers: List<F64>,
 ) -> Report {
-  estimate_system(start, duration, drift, noise, outcome, goal, () => next_of(edit numbers))
+  estimate_system(
+    start,
+    duration,
+    drift,
+    noise,
+    outcome,
+    goal,
+    () => next_of(edit numbers),
+    earlier,
+  )
 }
 
 // The budget and the counts have to hold even if no function gives the same answer twice.
@@ -39,6 +50,7 @@ pub fn with_any_answers(
   start: F64,
   duration: TimeSpan,
   goal: Goal,
+  earlier: Report?,
   edit answers: Answers,
 ) -> Report {
   estimate(
@@ -49,6 +61,7 @@ pub fn with_any_answers(
     _ => next_of(edit answers.outcome),
     goal,
     () => next_of(edit answers.normal),
+    earlier,
   )
 }
 
@@ -62,6 +75,7 @@ pub fn dated_with_any_draws(
   action: fn(Int, F64, F64) -> F64,
   outcome: fn(F64) -> F64,
   goal: Goal,
+  earlier: Report?,
   edit numbers: List<F64>,
 ) -> Report {
   estimate_with_dates(
@@ -74,6 +88,7 @@ pub fn dated_with_any_draws(
     outcome,
     goal,
     () => next_of(edit numbers),
+    earlier,
   )
 }
 
@@ -86,6 +101,7 @@ pub fn dated_system_with_any_draws<n, m>(
   action: fn(Int, F64, [F64; n]) -> [F64; n],
   outcome: fn([F64; n]) -> F64,
   goal: Goal,
+  earlier: Report?,
   edit numbers: List<F64>,
 ) -> Report {
   estimate_system_with_dates(
@@ -98,6 +114,7 @@ pub fn dated_system_with_any_draws<n, m>(
     outcome,
     goal,
     () => next_of(edit numbers),
+    earlier,
   )
 }
 
@@ -106,6 +123,7 @@ pub fn dated_with_any_answers(
   duration: TimeSpan,
   dates: [F64],
   goal: Goal,
+  earlier: Report?,
   edit answers: Answers,
 ) -> Report {
   estimate_with_dates(
@@ -118,6 +136,7 @@ pub fn dated_with_any_answers(
     _ => next_of(edit answers.outcome),
     goal,
     () => next_of(edit answers.normal),
+    earlier,
   )
 }
 

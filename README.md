@@ -199,24 +199,27 @@ Of a run, with dates or without, and whether or not it carries on:
 
 - The steps counted in its report never exceed the budget, whether it succeeds or fails with a report, and they're the total of its table.
 - The table's samples add up to those that were drawn plus any earlier report's. Each new one is asked for with its level's steps, and once drawn goes unchanged into that level's averaging and no other. The estimate is the sum of the levels' means.
-- Each earlier level starts with its count and mean, and ends with at least as many samples, at the same steps each.
 - Every level has at least `pilot_samples` samples, even one that's added late or comes from an earlier report.
 - Each level's coarse path has as many steps as the fine path of the level before it.
 - After the first three, or the earlier report's, a level is added only when the estimated bias exceeds its share.
 - A run that succeeds has both estimated errors within their shares, and one that's out of budget doesn't. A budget is refused exactly when it can't pay for the pilots and any earlier steps, and then no sample is drawn.
-- If it succeeds with every variance 0, then within each level all its samples' paths reached each date in the same state, and ended in the same state. One that fails with `NoVariance` has every variance 0, and both errors within their shares.
-- The same holds over a chain of runs. It only succeeds with every variance 0 if its report has routes. A report only has those if the earlier one did, they're unchanged, and every new path took its level's.
-- It only gets past an earlier report, even to refuse the budget, if that has this run's level 0, three levels or more whose steps double, two samples or more in each, and the right total of steps. That's checked on every call.
+- If it succeeds with every variance 0, then within each level all the paths that it sampled reached each date in the same state, and ended in the same state. One that fails with `NoVariance` has every variance 0, and both errors within their shares.
 - The estimate in its report is finite, because that's checked in every round.
 - It fails with `BadDate` exactly when a date is bad. It names the first, and takes no sample.
 - It comes to an end, if your functions do.
+
+Of a run that carries on:
+
+- Every earlier level is still in its table, with at least as many samples, at the same steps each. That their means and variances are kept is only tested.
+- It only succeeds with every variance 0 if the earlier runs' paths were alike too, and went where the new ones did. It takes the earlier report's `routes` on trust for that.
+- It panics, whatever the budget, unless the earlier report has three levels or more. Their steps must start at this run's level 0 and double, each must have two samples or more, and the report's `steps` must be their total. That's checked on every call.
 
 Of each sample:
 
 - It takes just the steps that its level is charged for it.
 - It's your `outcome` at the end of a path, however large, or the fine path's outcome minus the coarse one's. If even one variable ends up infinite or NaN, that path's outcome is NaN, and a level fails on any sample that isn't finite.
 - The states that it gives the run to compare are those of its single or fine path, on reaching each date and at its end.
-- Its paths follow Euler's method, bit for bit as [src/euler.stet](src/euler.stet) states it. Each step has the right time, and the state and the rounding remainder that the last one left.
+- Its paths follow Euler's method, bit for bit as [src/euler.stet](src/euler.stet) states it. Each step starts from the state and the rounding remainder that the last one left. Without dates, it's given the right time. With dates, that time is only proved not to be late.
 - A single or fine path gets new numbers from `normal` at each step. A coarse path draws none, and feels its partner's noise summed in pairs.
 - No step crosses a date. A path goes from each date to the next in equal steps, and no step before a date is given that time or a later one.
 - If its paths end finite, each has acted once on each date, in order, after just the steps that lead there.
@@ -234,13 +237,14 @@ The compiler also checks, for a system of two variables with dates or without, t
 ## What's only tested
 
 - The arithmetic of means and variances, the two error figures, and where samples go, at weak orders of 1 and less.
-- That carrying on keeps the earlier variances, and takes no step for a goal that's met. Chains of up to five runs are compared with every sample and step that they took. Two options are each priced in two runs 100 times (test/carry_on.stet and test/dates.stet).
+- That carrying on keeps the earlier means and variances, and takes no step for a goal that's met. Chains of up to five runs are compared with every sample and step that they took. Two options are each priced in two runs 100 times (test/carry_on.stet and test/dates.stet).
 - That an impossible mean or variance in an earlier report panics, and that a real report never does.
 - The join between the proofs of a run and those of a sample: that a run calls the sampling function once for each sample that it counts, and changes neither the steps that it asks for nor the answer. Tests compare a report's steps with the calls that `drift` gets, and repeat a run in huge and tiny units.
 - That `estimate` and `estimate_with_dates` pass on `start` as it is, and that all four functions pass on `normal` as it is.
 - That each period gets the right number of steps, which is compared with counting in whole days. The proofs about the budget and the paths take those numbers as given.
+- That in a run with dates, `drift` and `noise` aren't given too early a time.
 - That carrying the remainder keeps rounding from piling up. Single, fine and coarse paths of up to 40,000 steps are compared with exact sums.
-- That a run only fails with `NoVariance` if its paths did vary, and that about seven in ten fail so when the default pilot looks for a chance of 0.00046 (test/missed_outcome.stet).
+- That a run only fails with `NoVariance` if its paths did vary, or it carries on from a rebuilt report. Also that about seven in ten fail so when the default pilot looks for a chance of 0.00046 (test/missed_outcome.stet).
 - That the failure is `NotFinite` when the sum of the means overflows, and which level it names.
 - That a run gives up only when what's left of its budget wouldn't pay for a finer level's pilot.
 - That a whole run's memory doesn't grow, with over ten million samples or steps between dates, and that daily dates for thirty years work (test/memory.stet).

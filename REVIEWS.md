@@ -59,3 +59,42 @@ README.md or NOTES.md names each of these. They're what happened when they were 
 Two slips, each made in a copy, left every claim proved, though the tests caught both. README.md now calls those parts only tested.
 - Setting an earlier level's mean to 0 before the run restores it.
 - Giving every step between two dates the time of the first of them.
+
+## 2027-01-08: a second look, away from carrying on (881c4f2)
+
+The code is as the review above found it, so its three bugs are still open. Tried, from a project that adds the package:
+- Twelve other problems with known answers, with 200 seeds each. They include digital, exchange and Heston options, dividends and doses on dates, and weak orders down to 0.1. The reported errors were honest, and so were those of an option's `OutOfBudget` reports at five budgets.
+- The signs and remedies that README.md gives for a goal that doesn't suit its problem, with outcomes that are chances.
+- Systems from no variables to 10,000, and from no sources of noise to 2,000. A million dates, durations from 5e-324 to the largest float, and the largest `coarsest_steps` and budget.
+- A run inside another's outcome, runs in parallel, and an action that draws its own random numbers.
+- With 300 seeds, a budget of just the steps that a run needs, or a little more, which always gave the same report.
+- A release of README.md's barrier example, a table saved as JSON, and 100,000 printed figures against Python's.
+
+No panic, lost sample or wrong estimate was found where the goal suits the problem.
+
+### Bugs
+
+**1. Unstable steps give a wrong chance, with none of the signs that README.md promises.** This asks for the chance that an interest rate is over 4% after 30 years, with `rng = random.new(2027)`:
+
+```stet
+mlmc.estimate(
+  start: 0.03,
+  duration: 30.0,
+  drift: (_, rate) => 2.0 * (0.03 - rate),
+  noise: (_, _) => 0.02,
+  outcome: rate => if rate > 0.04 { 1.0 } else { 0.0 },
+  goal: Goal { tolerance: 0.01, budget: 100_000_000 },
+  normal: () => rng.normal(),
+)
+```
+
+- Right: 0.1587, since the rate ends up normal with a mean of 0.03 and a deviation of 0.01. Failing that, the user should see something wrong. README.md says that unstable steps show as "Huge variances or means, which use up the budget, or the run fails with `NotFinite`", and it marks other problems, but not this one, as showing nothing.
+- Seen: it succeeds with 0.506, a sampling error of 0.006 and a bias of 0.006, in 1,418,164 steps. Both corrections are under 0.004, and no variance is over 0.37. Of seeds 0 to 99, 97 succeed with over 0.45. At a tolerance of 0.003, 184 of 200 runs succeed near 0.5, and the rest fail.
+- Rule 6 allows a wrong answer here, as the steps are too long, and a `coarsest_steps` of 240 gives the right one. The bug is the promise, since a user who checks the table as README.md says will believe 0.506.
+
+### For the owner to decide
+
+- **An outcome that only finer paths reach is missed, and the message's advice makes it worse.** Take start 1, duration 1, drift x and noise 0.008x, and ask for the chance that x > 2.7, to a tolerance of 0.02. It's 0.80. Of 100 seeds, 62 succeed with under 0.01, and 38 fail with `NoVariance`, which says to raise `pilot_samples`. With a pilot of 200,000, all 100 succeed with under 0.002. This is outside rule 6, but README.md's table has no row that fits: no mean changes sign, and a weak order of 0.5 hardly helps. A `coarsest_steps` of 16 does. With no noise and a tolerance of 0.001, max(x - 2.65, 0) is worth 0.068 and succeeds with 0 ± 0.
+- **A drift that jumps at a set state, and not a set time, is missed too.** A tank that fills from 0 with a drift of 1 while x < 0.24, and no noise, succeeds with 0.25 ± 0 at a tolerance of 0.001. README.md's remedy for a jump is a date, which needs its time to be known.
+- **A barrier that's watched at every step has about twice the reported error.** Take start 0, duration 1, no drift, and noise 1 while x < 1 and then 0. Over 200 seeds at a tolerance of 0.01, the chance that x < 1 is off by 0.015, and reported as off by 0.008. README.md's remedy, a weak order of 0.5, works.
+- **A running minimum can't start at infinity.** A lookback option whose second variable starts there, and which each month lowers to the price, fails with `NotFinite`, by the rule for dates. Starting at the largest float works, but neither README.md nor the message says so.

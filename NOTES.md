@@ -1,11 +1,5 @@
 # Notes
 
-## Open questions
-- Should the earlier report be a field of the goal? It's an optional last argument, `earlier`, beside the goal. As a field it would break rule 14: a program that prints a goal, reads one from JSON or needs one to be plain would no longer compile.
-- May a report have one more field? A table can't show whether its paths varied, which rule 8 needs when a run carries on, so a report has `routes` for that. It has a default, and isn't printed or compared. Rule 8 is taken to outrank rule 14 for the one thing that this breaks: a pattern that names all five of a report's other fields now needs `..`.
-- What if a report has every variance 0 and no `routes`, because it was rebuilt from its figures? Its paths may have varied, so by rule 8 they're taken to have.
-- What if a budget covers the earlier steps, but not bringing the earlier levels up to a larger `pilot_samples`? Any report would break rule 9, so that budget is too small as well.
-
 ## Rules that must always hold
 1. A coarse path feels the same noise as its fine partner, summed in pairs.
 2. No more steps are taken than the budget allows, and every step is counted, coarse or fine.
@@ -18,13 +12,17 @@
    - the pilot has about 100 of the outcomes that matter, however rare or large those are, and
    - the bias shrinks at least as fast as `weak_order` says, from the last two corrections on.
 7. The levels cancel: each coarse path takes its steps at exactly the times of the fine path of the level before it.
-8. A run never succeeds with an estimate that isn't finite, or with no variance at all when its paths varied. Those of an earlier report count as its own.
+8. A run never succeeds with an estimate that isn't finite, or with every variance 0 if paths varied within it, or within any run that it carries on from.
 9. Every level gets its whole pilot, even one from an earlier report whose pilot was smaller.
 10. What a path loses to rounding doesn't pile up with its number of steps. Changes too small to move a variable one at a time still add up, in every variable of single, fine and coarse paths, and across any date whose action leaves that variable equal to what it was.
 11. No step of any path crosses a date.
 12. Every path that stays finite, single, fine or coarse, acts on every date exactly once, in order: after the step that ends there, and before the next.
 13. A run that carries on loses no earlier sample and counts none twice, and its report's steps are the earlier ones plus those newly taken. The budget covers both.
-14. Programs written for an older version of the package compile unchanged, and get the same figures and printed reports, no slower.
+14. Programs written before carrying on compile unchanged, and get the same figures and printed reports, no slower. That includes libraries for other languages. There are two exceptions, which README.md has to give:
+    - code that takes a report apart field by field must allow for the sixth, and
+    - a report whose paths were alike needn't equal one rebuilt from its figures.
+15. A report's size depends on its number of levels, and not on the dates or the variables.
+16. Samples that an earlier report's levels have beyond the new goal's needs never make a run take more steps.
 
 ## Other rules
 - The tolerance is a root mean square error, and is split evenly: sampling error and bias may each be tolerance / √2.
@@ -44,5 +42,8 @@
 - A step that comes before a date is given a time before that date, even where two dates are so close that the time would round up to the later one.
 - With a duration of 0, a date at 0 acts once, before the steps.
 - On each date, a pair's fine path acts before its coarse one.
+- The earlier report is an argument beside the goal, and not one of its fields. A budget that can't bring its levels up to the pilot is too small.
+- A report may have one field beyond its first five, to remember whether its paths varied. It has a default and isn't printed, but it may be compared.
+- Paths are compared only within each run. A chain's paths have varied if they did in any one of its runs, or if it began from a report rebuilt from just its figures. README.md has to give that limit.
 - An earlier report panics unless its table is one that a run could make. That has three levels or more, whose steps double and are charged as a run charges them. Each has at least two samples, and a variance that isn't negative and didn't overflow. Its means have a finite sum, and its steps add up to the report's.
 - It's up to the user that an earlier report is of the same equation and dates, and that the random numbers are new. README.md has to say so, and that starting again from the same seed counts samples twice.

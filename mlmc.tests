@@ -369,7 +369,7 @@ test "samples that all agree are refused just when a level's paths ended apart" 
   expect is_refused == have_varied
 }
 
-// The next three tests show the signs that README.md gives of a goal that doesn't suit its problem.
+// The next tests show the signs, or the lack of them, of a goal that doesn't suit its problem.
 // test/remedies.stet tries the remedies.
 test "steps that are unstable show as huge variances" {
   var rng = random.new(1)
@@ -383,6 +383,24 @@ test "steps that are unstable show as huge variances" {
     goal,
     () => rng.normal(),
   ) fails OutOfBudget(failure) and failure.report.levels[0].variance > 1e9
+}
+
+// The chance is 0.1587. These paths swing ever wider, so half of them end above any rate.
+test "steps that are unstable can show nothing if the outcome is bounded" {
+  var rng = random.new(2027)
+  chance = estimate(
+    start: 0.03,
+    duration: 30.0,
+    drift: (_, rate) => 2.0 * (0.03 - rate),
+    noise: (_, _) => 0.02,
+    outcome: rate => if rate > 0.04 { 1.0 } else { 0.0 },
+    goal: Goal { tolerance: 0.01, budget: 100_000_000 },
+    normal: () => rng.normal(),
+  )
+
+  expect chance.estimate.is_near(0.506, 0.001) and chance.steps == 1_418_164
+  expect chance.levels.all(level => level.variance < 0.4)
+  expect chance.levels[1..].all(level => level.mean.abs() < 0.004)
 }
 
 test "a pilot that misses a rare outcome shows as a variance of 0, and fails the run" {

@@ -1,0 +1,55 @@
+// Finds chances that the default steps get wrong with no sign, by README.md's remedies. Each is
+// found with 20 seeds, and every run has to succeed.
+
+import mlmc { Goal, Report, Steps, TimeSpan }
+import parallel
+import random { Rng }
+import ./support/trials { aiming_at, normal_cdf, root_mean_square }
+
+fn is_off_by_under<E>(
+  limit: F64,
+  name: Str,
+  exact: F64,
+  solve: pure fn(edit Rng) -> Report fails E,
+) -> Bool fails E {
+  reports = parallel.filled_by(20, seed => {
+    var rng = random.new(seed)
+    solve(edit rng)
+  })
+
+  actual = root_mean_square(reports, report => report.estimate - exact)
+  Console.print("{name}: off by {actual.to_fixed(4)}, from {exact.to_fixed(4)}")
+  actual < limit
+}
+
+// This is README.md's rule.
+fn steps_for(duration: F64, slope: F64) -> Steps {
+  max((4.0 * duration * slope).ceil().to_int() else panic("too many steps"), 4)
+}
+
+// An interest rate is pulled toward 3%, and its deviation tends to 1%. This finds the chance that
+// it ends over 4%.
+fn rate_is_found(duration: TimeSpan, pull: F64) -> Bool {
+  goal = Goal { ..aiming_at(0.01), coarsest_steps: steps_for(duration, pull) }
+  exact = normal_cdf(-1.0 / (1.0 - (-2.0 * pull * duration).exp()).sqrt())
+  is_off_by_under(0.012, "a pull of {pull} for {duration} years", exact, (edit rng) => {
+    mlmc.estimate(
+      start: 0.03,
+      duration: duration,
+      drift: (_, rate) => pull * (0.03 - rate),
+      noise: (_, _) => 0.01 * (2.0 * pull).sqrt(),
+      outcome: rate => if rate > 0.04 { 1.0 } else { 0.0 },
+      goal: goal,
+      normal: () => rng.normal(),
+    )
+  })
+}
+
+fn main() -> u8 {
+  // The first is README.md's example, which has a noise of 0.02 and takes 240 steps.
+  rates = [(30.0, 2.0), (30.0, 0.1), (1.0, 0.5), (5.0, 3.0), (0.25, 150.0), (100.0, 1.5)]
+  var verdicts = List<Bool>()
+  for (duration, pull) in rates { verdicts.push(rate_is_found(duration, pull)) }
+
+  if verdicts.has(false) { 1 } else { 0 }
+}

@@ -162,7 +162,7 @@ level  steps/path    samples       mean   variance       steps
 |-|-|-|
 | `tolerance` | | The root mean square error to aim for. Sampling error and bias each get a share of `tolerance / √2`. |
 | `budget` | | The most steps to take, counting both paths of each pair. A step calls `drift` and `noise` once each. |
-| `coarsest_steps` | 4 | The steps in a path of level 0, which dates can add to. Each level doubles them. |
+| `coarsest_steps` | 4 | The steps in a path of level 0, which dates can add to. Each level doubles them. Make it at least `4 * duration * slope`, as below. |
 | `pilot_samples` | 1000 | The fewest samples that a level is judged by. |
 | `weak_order` | 1 | Bias is taken to shrink as the step size to this power. |
 
@@ -178,14 +178,20 @@ The errors are estimates and not bounds, so a good run misses by more than the t
 
 | The problem has | The table shows | Remedy |
 |-|-|-|
-| Steps that are unstable | Huge variances or means, which use up the budget, or the run fails with `NotFinite` | Raise `coarsest_steps` until a step is short beside the equation's fastest change. |
-| A change that the first three levels all step over, such as a fast wave | **Nothing** | The same, such as 8 steps to a wave. |
+| Steps that are unstable | Possibly **nothing**, if the outcome is bounded, as a chance is. Otherwise, usually huge variances or means that use up the budget, or the run fails with `NotFinite` | Choose `coarsest_steps` by the rule below. |
+| A change that the first three levels all step over, such as a fast wave | **Nothing** | Raise `coarsest_steps` until a step is short beside it, such as 8 steps to a wave. |
 | Drift or noise that jumps at a set time | **Nothing** | Give that time as a [date](#dates), with an action that changes nothing. |
 | A rare outcome | The run fails with `NoVariance` if the pilot missed it and nothing else varied, and otherwise **nothing** | Raise `pilot_samples` until the pilot would see it about 100 times. |
 | A few outcomes that dwarf the rest | Nothing, in one run | The same, for those outcomes. |
 | Bias that shrinks slowly, as where drift or noise isn't smooth | Means that fall by less than half at each level | Lower `weak_order`, say to 0.5. |
 | Bias that grows before it shrinks | Means that change sign at the finest levels | The same. |
 | A variable so large that its last digit is near the tolerance | **Nothing** | Measure it from its start, and add the start back in your functions. |
+
+**Make `coarsest_steps` at least `4 * duration * slope`,** where the slope is the most that the drift changes, up or down, for each unit that the state changes. Do that before you run, since unstable steps can show nothing when the outcome is bounded.
+
+Say that an interest rate starts at 0.03, with a drift of `2 * (0.03 - x)` and a noise of 0.02. The chance that it's over 4% after 30 years is 0.1587. At the default steps, 97 runs of 100 succeed with over 0.45, errors near 0.006 and an ordinary table. The slope is 2, so the rule gives 4 * 30 * 2 = 240 steps, and those find the right chance.
+
+In a system, add up each drift's slopes along all the variables, and use the largest total. The rule gives a least number, and noise that's steep in the state, or a swing that never dies down, can need more.
 
 `NoVariance` only catches a run whose samples never varied. One that sees a rare outcome only a few times can still succeed and be off, and so can one that misses it while another part of the outcome varies.
 
@@ -249,5 +255,6 @@ The compiler also checks, for a system of two variables with dates or without, t
 - That a run gives up only when what's left of its budget wouldn't pay for a finer level's pilot.
 - That a whole run's memory doesn't grow, with over ten million samples or steps between dates, and that daily dates for thirty years work (test/memory.stet).
 - That the error figures are honest, when the goal suits the problem. Eleven problems with known answers are each solved 200 times, and the errors made have to be within 15% of those reported. They're in test/accuracy.stet, test/remedies.stet, test/rare_outcome.stet and slow/rare_event.stet, and try five of the remedies above. Those for a jump, a change of sign and a large variable are each tested on one equation with no noise. Three options with dates are each priced 100 times (test/dates.stet).
+- That the rule for `coarsest_steps` is enough. It's tried on six interest rates of one variable, with 20 seeds each (test/chances.stet).
 
 The ranges of the goal's fields and of `duration`, and that each sample is finite, are checked at run time.

@@ -17,7 +17,8 @@ pub data Goal {
   tolerance: Tolerance,
   // The most steps to take, counting both paths of each pair.
   budget: Steps,
-  // The steps in a path of level 0. They have to be enough to keep Euler's method stable.
+  // The steps in a path of level 0. Unstable ones can give a wrong answer with no sign, so take at
+  // least 4 * duration * the most that the drift changes for each unit of the state.
   coarsest_steps: Steps = 4,
   // The fewest samples that a level is judged by. A rare outcome needs more.
   pilot_samples: PilotSamples = 1000,

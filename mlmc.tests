@@ -417,6 +417,22 @@ test "a pilot that misses a rare outcome shows as a variance of 0, and fails the
   ) fails NoVariance(failure) and failure.report.levels[0].variance == 0.0
 }
 
+// The chance is 0.7994, but paths of 16 steps or fewer end near 2.64 at most, and seldom reach 2.7.
+test "an outcome that only finer paths reach can fail the run, and the message gives the remedy" {
+  var rng = random.new(1)
+  expect estimate(
+    start: 1.0,
+    duration: 1.0,
+    drift: (_, x) => x,
+    noise: (_, x) => 0.008 * x,
+    outcome: x => if x > 2.7 { 1.0 } else { 0.0 },
+    goal: Goal { tolerance: 0.02, budget: 100_000_000 },
+    normal: () => rng.normal(),
+  ) fails NoVariance(failure)
+    and "{failure}".contains("pilot_samples")
+    and "{failure}".contains("raise coarsest_steps if only finer paths may reach it")
+}
+
 test "a weak order that's too high shows as means that fall by less than half" {
   goal = Goal { tolerance: 0.06, budget: 100_000, pilot_samples: 2 }
   area =

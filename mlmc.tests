@@ -433,6 +433,41 @@ test "an outcome that only finer paths reach can fail the run, and the message g
     and "{failure}".contains("raise coarsest_steps if only finer paths may reach it")
 }
 
+// What growth to e^rate gains over `strike`, with a little noise.
+fn gain_over(strike: F64, rate: F64, goal: Goal, edit rng: random.Rng) -> Report {
+  estimate(
+    start: 1.0,
+    duration: 1.0,
+    drift: (_, x) => rate * x,
+    noise: (_, x) => 0.0001 * x,
+    outcome: x => max(x - strike, 0.0),
+    goal: goal,
+    normal: () => rng.normal(),
+  )
+}
+
+// The strike is between the exact end and that of the finest paths that a run starts with.
+test "raising what NoVariance names finds an outcome that the first levels don't reach" (
+  seed: u32,
+) {
+  (rate, portion) = (each(0.7, 1.0, 2.0), each(0.2, 0.8))
+  reached = (1.0 + rate / 16.0).powi(16)
+  strike = reached + portion * (rate.exp() - reached)
+  exact = rate.exp() - strike
+  var rng = random.new(seed)
+  var goal = Goal { tolerance: exact / 10.0, budget: 100_000_000, pilot_samples: 5 }
+  _ = gain_over(strike, rate, goal, edit rng) catch NoVariance(failure) {
+    if "{failure}".contains("pilot_samples") { goal.pilot_samples *= 8 }
+    if "{failure}".contains("coarsest_steps") { goal.coarsest_steps *= 8 }
+    expect gain_over(strike, rate, goal, edit rng) returns found
+      and found.estimate.is_near(exact, 2.0 * goal.tolerance)
+
+    return
+  }
+
+  panic("the first run succeeded")
+}
+
 test "a weak order that's too high shows as means that fall by less than half" {
   goal = Goal { tolerance: 0.06, budget: 100_000, pilot_samples: 2 }
   area =

@@ -31,6 +31,7 @@
 - The same random numbers give the same report. A pair draws one number for each source of noise at each fine step, and none for its coarse path.
 - The bias figure is a size, with no sign, and the estimate isn't corrected by it. It comes from the larger of the last two corrections, scaled to the finest level, with one standard error added to the last. It also has what rounding can lose in adding up the corrections, so a run with huge ones spends its budget and fails. It can miss a jump at a set time, a fast wave or corrections that change sign, and README.md has to give those limits and their remedies.
 - Unstable steps can show nothing when the outcome is bounded. README.md has to say so, and give one simple rule for choosing `coarsest_steps` from the equation, with an example.
+- `NoVariance` can't tell a rare outcome from one that only finer paths reach. Its message and README.md have to give both remedies: raise `pilot_samples`, or raise `coarsest_steps`.
 - A level may be added before the sampling is done, if the bias is clearly the larger error. It's never added unless its whole pilot fits in the budget, so a run can give up with that much left.
 - A path that blows up is still taken to its end, so `drift` and `noise` may be given a state that's infinite or NaN. `outcome` and `action` never are.
 - Paths have varied if, within a level, any variable ends differently or reaches any one date differently, even one that the outcome ignores. For a pair, the fine path counts. 0 and -0 are the same, and a rounding remainder isn't part of the state.

@@ -152,7 +152,7 @@ level  steps/path    samples       mean   variance       steps
 - **It's up to you that the equation, the outcome and the dates are the same, and that the random numbers are new.** Nothing can check that. Starting again from the same seed counts samples twice, so the errors look smaller than they are. Go on with the same generator, or use another seed.
 - **The budget and the report's steps include the earlier steps.**
 - The new report covers the old and new samples together, with both errors worked out afresh at the new goal's `weak_order`. If that goal is already met, the run takes no step. Any report can be carried on from, whether its run succeeded or failed.
-- A larger `pilot_samples` first brings every earlier level up to it. That's how to carry on after `NoVariance`, which the run fails with again while no sample has differed.
+- A larger `pilot_samples` first brings every earlier level up to it. That's how to carry on after `NoVariance` if the outcome is rare, and the run fails with it again while no sample has differed. To raise `coarsest_steps`, start afresh.
 - It panics if the report's level 0 has a different number of steps than this run's would, or if no run could have made its table, or its `steps` aren't that table's total. `BadDate` comes first, then these, then the budget.
 - To save a report, keep its `steps` and `levels`, which are all the figures that a run reads. Its `routes` remember where its paths went if they were all alike, and are neither printed nor compared. A report that you rebuild has none, so its paths are taken to have varied. That only matters if every variance is 0, when the run fails with `NoVariance`.
 
@@ -171,7 +171,7 @@ level  steps/path    samples       mean   variance       steps
 | `BadDate { index }` | That date is the first that isn't from 0 to `duration`, or isn't later than the one before. This comes before the budget is checked or any of your functions is called. Only the functions that take dates have this failure. |
 | `BudgetTooSmall` | The budget is under the cost of the first three levels' pilots, which is `10 * pilot_samples` times the steps in a path of level 0. Without dates, those are `coarsest_steps`. Or it's under an earlier report's steps, plus those that bring its levels up to `pilot_samples`. None of your functions is called. |
 | `OutOfBudget { report }` | The tolerance wasn't met, and what's left of the budget won't pay for the next samples. If those are a finer level's pilot, over half of it may be left. The report has the estimate so far, and its errors. |
-| `NoVariance { report }` | The run would have succeeded with every variance 0, though at some level two samples' paths ended in different states, or reached the same date in different states. For a pair, the fine path counts, and so do an earlier report's paths. The outcome may be too rare for the pilot, so raise `pilot_samples`. If you know that it's constant, or that the noise can't reach it, use the report, which is the one that the run would have returned. |
+| `NoVariance { report }` | The run would have succeeded with every variance 0, though at some level two samples' paths ended in different states, or reached the same date in different states. For a pair, the fine path counts, and so do an earlier report's paths. The outcome may be too rare for the pilot, so raise `pilot_samples`. Or only finer paths may reach it, so raise `coarsest_steps`, since a larger pilot can then make a wrong answer succeed. If you know that it's constant, or that the noise can't reach it, use the report, which has the figures that the run would have returned. |
 | `NotFinite { level }` | A path or an outcome was infinite or NaN, even if an action would have overwritten it, or a variance overflowed. Or the sum of the levels' means did, even in a run that's also out of budget, and `level` is the first whose mean takes it out of range. |
 
 The errors are estimates and not bounds, so a good run misses by more than the tolerance up to a third of the time. They're only honest if the goal suits the problem. If it doesn't, a run can succeed and be far off:
@@ -183,6 +183,7 @@ The errors are estimates and not bounds, so a good run misses by more than the t
 | Drift or noise that jumps at a set time | **Nothing** | Give that time as a [date](#dates), with an action that changes nothing. |
 | A rare outcome | The run fails with `NoVariance` if the pilot missed it and nothing else varied, and otherwise **nothing** | Raise `pilot_samples` until the pilot would see it about 100 times. |
 | A few outcomes that dwarf the rest | Nothing, in one run | The same, for those outcomes. |
+| An outcome that only finer paths reach | The run fails with `NoVariance`, or **nothing**: it looks like a rare outcome | Raise `coarsest_steps`, fourfold or more, and see whether the answer moves. A larger pilot doesn't help. |
 | Bias that shrinks slowly, as where drift or noise isn't smooth | Means that fall by less than half at each level | Lower `weak_order`, say to 0.5. |
 | Bias that grows before it shrinks | Means that change sign at the finest levels | The same. |
 | A variable so large that its last digit is near the tolerance | **Nothing** | Measure it from its start, and add the start back in your functions. |
@@ -194,6 +195,8 @@ Say that an interest rate starts at 0.03, with a drift of `2 * (0.03 - x)` and a
 In a system, add up each drift's slopes along all the variables, and use the largest total. The rule gives a least number, and noise that's steep in the state, or a swing that never dies down, can need more.
 
 `NoVariance` only catches a run whose samples never varied. One that sees a rare outcome only a few times can still succeed and be off, and so can one that misses it while another part of the outcome varies.
+
+Nor can a run tell a rare outcome from one that only finer paths reach, so try more steps as well as a larger pilot. With a start of 1, a drift of `x` and a noise of `0.008 * x`, the chance that x is over 2.7 at time 1 is 0.7994. The default paths nearly all fall short, so a run fails with `NoVariance` or succeeds with under 0.01. With a pilot of 200,000 it succeeds near 0.001. A `coarsest_steps` of 16 finds the right chance.
 
 A pilot of only a few samples can misjudge any problem, so keep it to 100 or more.
 
@@ -255,6 +258,6 @@ The compiler also checks, for a system of two variables with dates or without, t
 - That a run gives up only when what's left of its budget wouldn't pay for a finer level's pilot.
 - That a whole run's memory doesn't grow, with over ten million samples or steps between dates, and that daily dates for thirty years work (test/memory.stet).
 - That the error figures are honest, when the goal suits the problem. Eleven problems with known answers are each solved 200 times, and the errors made have to be within 15% of those reported. They're in test/accuracy.stet, test/remedies.stet, test/rare_outcome.stet and slow/rare_event.stet, and try five of the remedies above. Those for a jump, a change of sign and a large variable are each tested on one equation with no noise. Three options with dates are each priced 100 times (test/dates.stet).
-- That the rule for `coarsest_steps` is enough. It's tried on six interest rates of one variable, with 20 seeds each (test/chances.stet).
+- That the rule for `coarsest_steps` is enough. It's tried on six interest rates of one variable, with 20 seeds each, and the remedy for an outcome that only finer paths reach is tried on the example above (test/chances.stet).
 
 The ranges of the goal's fields and of `duration`, and that each sample is finite, are checked at run time.

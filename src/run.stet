@@ -32,12 +32,14 @@ pub OutOfBudget is Shown {
 }
 
 // Within each level the samples all agreed, though the paths didn't, and the samples can't tell a
-// rare outcome from an impossible one. The report is the one that the run would have returned.
+// rare outcome, or one that only finer paths reach, from an impossible one. The report has the
+// figures that the run would have returned.
 pub data NoVariance { report: Report }
 
 pub NoVariance is Shown {
   fn text(self) -> Text {
-    "the paths varied but the samples didn't, so raise pilot_samples if the outcome may be rare"
+    "the paths varied but the samples didn't, so raise pilot_samples if the outcome may be rare, "
+      + "and raise coarsest_steps if only finer paths may reach it"
   }
 }
 

@@ -4,7 +4,9 @@
 import mlmc { Goal, Report, Steps, TimeSpan }
 import parallel
 import random { Rng }
-import ./support/trials { aiming_at, normal_cdf, root_mean_square }
+import ./support/trials { normal_cdf, root_mean_square }
+
+const budget = 100_000_000
 
 fn is_off_by_under<E>(
   limit: F64,
@@ -30,7 +32,7 @@ fn steps_for(duration: F64, slope: F64) -> Steps {
 // An interest rate is pulled toward 3%, and its deviation tends to 1%. This finds the chance that
 // it ends over 4%.
 fn rate_is_found(duration: TimeSpan, pull: F64) -> Bool {
-  goal = Goal { ..aiming_at(0.01), coarsest_steps: steps_for(duration, pull) }
+  goal = Goal { tolerance: 0.01, budget, coarsest_steps: steps_for(duration, pull) }
   exact = normal_cdf(-1.0 / (1.0 - (-2.0 * pull * duration).exp()).sqrt())
   is_off_by_under(0.012, "a pull of {pull} for {duration} years", exact, (edit rng) => {
     mlmc.estimate(
@@ -45,11 +47,27 @@ fn rate_is_found(duration: TimeSpan, pull: F64) -> Bool {
   })
 }
 
+// Paths of 16 steps or fewer seldom grow this far.
+fn growth_is_found() -> Bool {
+  is_off_by_under(0.025, "growth past 2.7", 0.7994, (edit rng) => {
+    mlmc.estimate(
+      start: 1.0,
+      duration: 1.0,
+      drift: (_, x) => x,
+      noise: (_, x) => 0.008 * x,
+      outcome: x => if x > 2.7 { 1.0 } else { 0.0 },
+      goal: Goal { tolerance: 0.02, budget, coarsest_steps: 16 },
+      normal: () => rng.normal(),
+    )
+  })
+}
+
 fn main() -> u8 {
   // The first is README.md's example, which has a noise of 0.02 and takes 240 steps.
   rates = [(30.0, 2.0), (30.0, 0.1), (1.0, 0.5), (5.0, 3.0), (0.25, 150.0), (100.0, 1.5)]
   var verdicts = List<Bool>()
   for (duration, pull) in rates { verdicts.push(rate_is_found(duration, pull)) }
 
+  verdicts.push(growth_is_found())
   if verdicts.has(false) { 1 } else { 0 }
 }

@@ -1,10 +1,12 @@
 #!/bin/sh
-# Builds a library that hands the package's types to other languages.
+# Builds libraries that hand the package's types to other languages.
 set -e
 
 out=$(mktemp -d)
 trap 'rm -r "$out"' EXIT
 
-for host in c js wasm; do
-  stet build test/support/library.stet --lib "$host" -o "$out/$host"
+for name in every_type library; do
+  for host in c js wasm; do
+    stet build "test/support/$name.stet" --lib "$host" -o "$out/$name-$host"
+  done
 done

@@ -2,16 +2,10 @@
 
 import mlmc { Goal, Report }
 import random
-import unix { Process }
-import ./support/trials { share }
+import ./support/trials { peak_memory, share }
 
 // Each run has over ten million samples, or steps in a path, so keeping a byte for each would show.
 const allowed_growth = 2_000_000
-
-fn peak_memory() -> Int {
-  :ok(_, _, bytes) = Process.resource_usage() else panic("can't read the peak memory")
-  bytes
-}
 
 // A share's average price on some dates.
 fn average_on(dates: [F64], years: F64, goal: Goal, edit rng: random.Rng) -> Report {

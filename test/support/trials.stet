@@ -3,6 +3,7 @@
 import mlmc { Goal, Report, Tolerance }
 import parallel
 import random { Rng }
+import unix { Process }
 
 const runs = 200
 
@@ -11,6 +12,11 @@ pub const slack = 1.15
 
 // The default goal, with a budget that's never reached.
 pub fn aiming_at(tolerance: Tolerance) -> Goal { Goal { tolerance, budget: 1_000_000_000 } }
+
+pub fn peak_memory() -> Int {
+  :ok(_, _, bytes) = Process.resource_usage() else panic("can't read the peak memory")
+  bytes
+}
 
 pub fn normal_cdf(x: F64) -> F64 { (-x / 2.0.sqrt()).erfc() / 2.0 }
 

@@ -1,6 +1,6 @@
 // Keeps many reports of runs whose paths are all alike, to see that they stay small.
 
-import mlmc { Goal, Report }
+import mlmc { Goal, OutOfBudget, Report }
 import ./support/trials { peak_memory }
 
 const goal = Goal { tolerance: 0.1, budget: 100_000_000, pilot_samples: 2 }
@@ -37,6 +37,45 @@ fn daily_savings_are_small() -> Bool {
     and more.steps == 328_500
 }
 
+// Returns the report so far if the budget runs out.
+fn growth<n>(dates: [F64], given: Goal, earlier: Report? = none) -> Report {
+  mlmc.estimate_system_with_dates(
+    start: [1.0; n],
+    duration: 1.0,
+    drift: (_, state) => state,
+    noise: (_, _) => [[0.0]; n],
+    dates: dates,
+    action: (_, _, state) => state,
+    outcome: state => state[0],
+    goal: given,
+    normal: () => 1.0,
+    earlier: earlier,
+  ) catch OutOfBudget(failure) {
+    failure.report
+  }
+}
+
+// The reports are of runs that succeed, that carry on and that run out of budget. Each may take 500
+// bytes a level, which is under one for each date of each variable.
+fn size_goes_by_levels<n>(date_count: Int) -> Bool {
+  dates = List.filled_by(date_count, i => F64(i + 1) / F64(date_count))
+  first = growth<n>(dates, goal)
+  before = peak_memory()
+
+  var reports = List<Report>()
+  for _ in 0..300 {
+    reports.push(growth<n>(dates, goal))
+    reports.push(growth<n>(dates, Goal { ..goal, pilot_samples: 3 }, first))
+    reports.push(growth<n>(dates, Goal { ..goal, tolerance: 1e-9, budget: first.steps }))
+  }
+
+  each_level = (peak_memory() - before) / reports.sum(report => report.levels.size)
+  Console.print("with {n} variables and {date_count} dates, a level took {each_level} bytes")
+  each_level < 500
+}
+
 fn main() -> u8 {
-  if daily_savings_are_small() { 0 } else { 1 }
+  verdicts = [size_goes_by_levels<1>(1000), size_goes_by_levels<1000>(0), daily_savings_are_small()]
+
+  if verdicts.has(false) { 1 } else { 0 }
 }

@@ -154,7 +154,13 @@ level  steps/path    samples       mean   variance       steps
 - The new report covers the old and new samples together, with both errors worked out afresh at the new goal's `weak_order`. If that goal is already met, the run takes no step. Any report can be carried on from, whether its run succeeded or failed.
 - A larger `pilot_samples` first brings every earlier level up to it. That's how to carry on after `NoVariance` if the outcome is rare, and the run fails with it again while no sample has differed. To raise `coarsest_steps`, start afresh.
 - It panics if the report's level 0 has a different number of steps than this run's would, or if no run could have made its table, or its `steps` aren't that table's total. `BadDate` comes first, then these, then the budget.
-- To save a report, keep its `steps` and `levels`, which are all the figures that a run reads. Its `routes` remember where its paths went if they were all alike, and are neither printed nor compared. A report that you rebuild has none, so its paths are taken to have varied. That only matters if every variance is 0, when the run fails with `NoVariance`.
+- **Paths are compared only within each run.** A chain's paths have varied if they did in any one of its runs, or if it began from a report rebuilt from just its figures. So a difference between two runs goes unnoticed, and a run that adds only one sample to a level has nothing to compare it with. That only matters if every variance is 0, when paths that varied fail the run with `NoVariance`.
+- A report remembers that in its sixth field, `are_paths_alike`, which is false by default and isn't printed. To save a report, keep that with its `steps` and `levels`, which are all the figures that a run reads. Its size depends only on its number of levels.
+
+Programs written before runs could carry on compile unchanged and get the same figures, and so do libraries for other languages. There are two exceptions:
+
+- Code that takes a report apart field by field must allow for the sixth. In a pattern, add `..`.
+- `==` compares the sixth field too, so a report whose paths were alike needn't equal one rebuilt from its figures. Nor does it equal one with the same figures whose paths varied.
 
 ## The goal
 
@@ -171,7 +177,7 @@ level  steps/path    samples       mean   variance       steps
 | `BadDate { index }` | That date is the first that isn't from 0 to `duration`, or isn't later than the one before. This comes before the budget is checked or any of your functions is called. Only the functions that take dates have this failure. |
 | `BudgetTooSmall` | The budget is under the cost of the first three levels' pilots, which is `10 * pilot_samples` times the steps in a path of level 0. Without dates, those are `coarsest_steps`. Or it's under an earlier report's steps, plus those that bring its levels up to `pilot_samples`. None of your functions is called. |
 | `OutOfBudget { report }` | The tolerance wasn't met, and what's left of the budget won't pay for the next samples. If those are a finer level's pilot, over half of it may be left. The report has the estimate so far, and its errors. |
-| `NoVariance { report }` | The run would have succeeded with every variance 0, though at some level two samples' paths ended in different states, or reached the same date in different states. For a pair, the fine path counts, and so do an earlier report's paths. The outcome may be too rare for the pilot, so raise `pilot_samples`. Or only finer paths may reach it, so raise `coarsest_steps`, since a larger pilot can then make a wrong answer succeed. If you know that it's constant, or that the noise can't reach it, use the report, which has the figures that the run would have returned. |
+| `NoVariance { report }` | The run would have succeeded with every variance 0, though at some level two of its samples' paths ended in different states, or reached the same date in different states. For a pair, the fine path counts. It also fails so if an earlier report's paths varied, or may have. The outcome may be too rare for the pilot, so raise `pilot_samples`. Or only finer paths may reach it, so raise `coarsest_steps`, since a larger pilot can then make a wrong answer succeed. If you know that it's constant, or that the noise can't reach it, use the report, which has the figures that the run would have returned. |
 | `NotFinite { level }` | A path or an outcome was infinite or NaN, even if an action would have overwritten it, or a variance overflowed. Or the sum of the levels' means did, even in a run that's also out of budget, and `level` is the first whose mean takes it out of range. |
 
 The errors are estimates and not bounds, so a good run misses by more than the tolerance up to a third of the time. They're only honest if the goal suits the problem. If it doesn't, a run can succeed and be far off:
@@ -220,7 +226,7 @@ Of a run, with dates or without, and whether or not it carries on:
 Of a run that carries on:
 
 - Every earlier level is still in its table, with at least as many samples, at the same steps each. That their means and variances are kept is only tested.
-- It only succeeds with every variance 0 if the earlier runs' paths were alike too, and went where the new ones did. It takes the earlier report's `routes` on trust for that.
+- It only succeeds with every variance 0 if, within each earlier run, the paths were alike too. It takes the earlier report's `are_paths_alike` on trust for that, and no run's report has that true unless its own paths were alike and any earlier report says so.
 - It panics, whatever the budget, unless the earlier report has three levels or more. Their steps must start at this run's level 0 and double, each must have two samples or more, and the report's `steps` must be their total. That's checked on every call.
 
 Of each sample:
@@ -253,10 +259,11 @@ The compiler also checks, for a system of two variables with dates or without, t
 - That each period gets the right number of steps, which is compared with counting in whole days. The proofs about the budget and the paths take those numbers as given.
 - That in a run with dates, `drift` and `noise` aren't given too early a time.
 - That carrying the remainder keeps rounding from piling up. Single, fine and coarse paths of up to 40,000 steps are compared with exact sums.
-- That a run only fails with `NoVariance` if its paths did vary, or it carries on from a rebuilt report. Also that about seven in ten fail so when the default pilot looks for a chance of 0.00046 (test/missed_outcome.stet).
+- That a run only fails with `NoVariance` if its paths did vary, or an earlier run's did, or its chain began from a rebuilt report. Also that about seven in ten fail so when the default pilot looks for a chance of 0.00046 (test/missed_outcome.stet).
 - That the failure is `NotFinite` when the sum of the means overflows, and which level it names.
 - That a run gives up only when what's left of its budget wouldn't pay for a finer level's pilot.
 - That a whole run's memory doesn't grow, with over ten million samples or steps between dates, and that daily dates for thirty years work (test/memory.stet).
+- That a report's size doesn't grow with the dates or the variables (test/report_size.stet), and that a library can pass each of the package's types to C, JavaScript and Wasm (test/hosts.sh, which builds them but doesn't call them).
 - That the error figures are honest, when the goal suits the problem. Eleven problems with known answers are each solved 200 times, and the errors made have to be within 15% of those reported. They're in test/accuracy.stet, test/remedies.stet, test/rare_outcome.stet and slow/rare_event.stet, and try five of the remedies above. Those for a jump, a change of sign and a large variable are each tested on one equation with no noise. Three options with dates are each priced 100 times (test/dates.stet).
 - That the rule for `coarsest_steps` is enough. It's tried on six interest rates of one variable, with 20 seeds each, and the remedy for an outcome that only finer paths reach is tried on the example above (test/chances.stet).
 

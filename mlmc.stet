@@ -6,7 +6,6 @@
 pub module
 
 import ./src/calendar as calendars { Calendar, are_in_order, is_first_bad_date }
-import ./src/ends
 import ./src/ladder
 import ./src/paths { draws }
 import ./src/plan
@@ -22,7 +21,6 @@ pub type WeakOrder = report.WeakOrder
 
 pub type Report = report.Report
 pub type Level = report.Level
-pub type Routes = ends.Routes
 
 pub type BadDate = calendars.BadDate
 pub type BudgetTooSmall = run.BudgetTooSmall

@@ -734,7 +734,8 @@ fn chance_of_fifty(strength: F64) -> Report {
 test "an action that makes different paths end alike doesn't pass for certainty" {
   certain = chance_of_fifty(0.0)
   expect certain.estimate == 0.0 and certain.steps == 40_000
-  expect chance_of_fifty(1.0) fails NoVariance { report } and report == certain
+  expect chance_of_fifty(1.0) fails NoVariance { report }
+    and report == Report { ..certain, are_paths_alike: false }
 }
 
 // Two samples each of 2, 4 and 8 steps draw 28 numbers. Each date wipes the state, so a path
@@ -950,11 +951,20 @@ test "carrying on doesn't pass a missed outcome for certainty, and a larger pilo
     and found.estimate.is_near(0.00048, 0.00015)
 }
 
-test "paths that are alike within each run have varied if they differ between the two" {
-  first = rare_end(usual, none, () => 0.0)
-  more = Goal { ..usual, pilot_samples: 1001 }
-  expect rare_end(more, without_calls(usual, first), () => 0.0) succeeds
-  expect rare_end(more, without_calls(usual, first), () => 0.1) fails NoVariance(_)
+fn always_seven(pilot_samples: PilotSamples, earlier: Report?, normal: fn() -> F64) -> Report {
+  goal = Goal { ..usual, tolerance: 0.01, pilot_samples }
+  estimate(0.0, 1.0, (_, _) => 0.0, (_, _) => 1.0, _ => 7.0, goal, normal, earlier)
+}
+
+test "paths are compared within each run, and a chain remembers any run in which they varied" {
+  var rng = random.new(1)
+  expect always_seven(1000, none, () => rng.normal()) fails NoVariance { report }
+    and always_seven(1001, report, () => 0.0) fails NoVariance(_)
+
+  still = without_calls(usual, always_seven(1000, none, () => 0.0))
+  expect always_seven(1002, still, () => rng.normal()) fails NoVariance(_)
+  draw = each(0.0, 0.1)
+  expect always_seven(1002, still, () => draw).steps == 40_080
 }
 
 fn rebuilt(report: Report) -> Report {
@@ -973,7 +983,7 @@ test "a table and its steps are enough to carry on from, but not to believe a va
   noisy = call_price(goal, 1, edit steps)
   expect without_calls(goal, rebuilt(noisy)) == noisy
   expect without_calls(goal, rebuilt(rough_growth())) fails NoVariance { report }
-    and report == rough_growth()
+    and report == Report { ..rough_growth(), are_paths_alike: false }
 }
 
 // Euler's method is exact here, so two outcomes in a row that agree are a pair's, and not level
@@ -1037,7 +1047,7 @@ test "with dates, it's level 0's steps that have to match, and a bad date comes 
 }
 
 // The date wipes the state, so only there can paths be told apart.
-fn wiped(draw: F64, pilot_samples: PilotSamples, earlier: Report?) -> Report {
+fn wiped(pilot_samples: PilotSamples, earlier: Report?, normal: fn() -> F64) -> Report {
   estimate_with_dates(
     start: 0.0,
     duration: 1.0,
@@ -1047,13 +1057,16 @@ fn wiped(draw: F64, pilot_samples: PilotSamples, earlier: Report?) -> Report {
     action: (_, _, _) => 0.0,
     outcome: x => x,
     goal: Goal { ..usual, pilot_samples },
-    normal: () => draw,
+    normal: normal,
     earlier: earlier,
   )
 }
 
-test "paths have varied if the two runs reached a date apart" {
-  first = wiped(1.0, 2, none)
-  expect wiped(1.0, 3, first).steps == 120
-  expect wiped(2.0, 3, first) fails NoVariance(_)
+test "the states on a date are compared within each run too" {
+  var rng = random.new(1)
+  first = wiped(2, none, () => 1.0)
+  draw = each(1.0, 2.0)
+  expect wiped(3, first, () => draw).steps == 120
+  expect wiped(4, first, () => rng.normal()) fails NoVariance { report }
+    and wiped(5, report, () => draw) fails NoVariance(_)
 }

@@ -1,6 +1,6 @@
 // The levels of a run, their samples, and the budget that pays for them.
 
-import ./ends { Arrivals, Ends, Routes, Trail, shared_route }
+import ./ends { Arrivals, Ends, Trail }
 import ./moments { Moments }
 
 pub type Steps = Int where it >= 1
@@ -96,54 +96,17 @@ pub fn Ladder.new(coarsest_steps: Steps, budget: Int, date_count: Size = 0) -> L
 
 pub fn Ladder.steps_left(self) -> Int { @budget - @steps }
 
-// There are none if, at some level, two samples' paths ended or reached a date in different states.
-// `earlier` has the routes of the samples that were restored.
-pub fn Ladder.routes(self, earlier: Routes = Routes {}) -> Routes {
-  claim result.levels.is_empty() or result.starts_with(earlier) and @keeps_to(result, @rungs.size)
-
-  var routes = earlier
-  for level, rung in @rungs {
-    invariant routes.starts_with(earlier) and @keeps_to(routes, level)
-
-    if level < routes.levels.size and rung.ends is :unseen { continue }
-
-    route = shared_route(rung.arrivals, rung.ends) else return Routes {}
-    if level == routes.levels.size {
-      routes.levels.push(route)
-    } else if route != routes.levels[level] {
-      return Routes {}
-    }
-  }
-
-  routes
-}
-
-// At each of the first so many levels, any paths that the ladder has noted took that level's route.
-pub spec fn Ladder.keeps_to(self, routes: Routes, count: Int) -> Bool {
-  count <= routes.levels.size and count <= @rungs.size and every i in 0..count {
-    @rungs[i].ends is :unseen or routes.levels[i].is_shared(@rungs[i].arrivals, @rungs[i].ends)
-  }
+// Returns true if, at some level, two samples' paths ended or reached a date in different states.
+// Samples that were restored don't count.
+pub fn Ladder.have_paths_varied(self) -> Bool {
+  @rungs.any(rung => rung.ends is :varied or rung.arrivals.have_varied())
 }
 
 // Each sample that a call has drawn so far is in its level's record of where the paths went.
 pub spec fn Ladder.has_noted_the_ends(self) -> Bool {
-  every draw_sample<n>(grid, reached, _) returned sample { @allows(grid, reached, sample.end) }
-}
-
-// Says that a sample of this grid may have had this trail and this end.
-pub spec fn Ladder.allows(self, grid: Grid, trail: Trail<n>, end: [F64; n]) -> Bool {
-  any rung in @rungs {
-    rung.grid == grid and rung.ends.allows(end) and rung.arrivals.allows(trail)
-  }
-}
-
-// A ladder that has routes allows only one path for each grid.
-pub proof fn routes_leave_one_path<n>(ladder: Ladder<n>, routes: Routes) {
-  require ladder.keeps_to(routes, ladder.rungs.size)
-
-  claim every grid: Grid, trail: Trail<n>, end: [F64; n], other_trail: Trail<n>, other_end: [F64; n] {
-    if ladder.allows(grid, trail, end) and ladder.allows(grid, other_trail, other_end) {
-      end == other_end and trail == other_trail
+  every draw_sample<n>(grid, reached, _) returned sample {
+    any rung in @rungs {
+      rung.grid == grid and rung.ends.allows(sample.end) and rung.arrivals.allows(reached)
     }
   }
 }

@@ -52,15 +52,10 @@ fn ladder_ending_at(ends: [List<F64>]) -> Ladder<1> {
   ladder
 }
 
-test "earlier routes are kept and added to, unless a new path leaves them" {
-  earlier = ladder_ending_at([[0.0], [4.0]]).routes()
-  expect ladder_ending_at([[], []]).routes(earlier).levels == earlier.levels
-  expect ladder_ending_at([[-0.0], [], [5.0]]).routes(earlier).levels
-    == ladder_ending_at([[0.0], [4.0], [5.0]]).routes().levels
-
-  expect earlier.levels.size == 2
-  expect ladder_ending_at([[], [3.0]]).routes(earlier).levels.is_empty()
-  expect ladder_ending_at([[], [], [5.0, 6.0]]).routes(earlier).levels.is_empty()
+test "paths have only varied if two of the same level differ" {
+  expect not ladder_ending_at([[], []]).have_paths_varied()
+  expect not ladder_ending_at([[0.0, -0.0], [], [5.0]]).have_paths_varied()
+  expect ladder_ending_at([[], [], [5.0, 6.0]]).have_paths_varied()
 }
 
 type Action = add_level | sample(u8, u8)

@@ -1,7 +1,6 @@
 // Works out the estimate and its two errors from the samples so far.
 
 import unicode
-import ./ends { Routes }
 import ./ladder { Ladder, Rung, Steps }
 import ./moments { Moments }
 
@@ -28,8 +27,9 @@ pub data Report {
   bias: F64,            // The estimated size of the error that comes from taking steps.
   steps: Int,           // All the steps that were taken, coarse and fine.
   levels: List<Level>,  // The coarsest comes first.
-  // A run that carries on needs these to tell whether a variance of 0 can be believed.
-  routes: Routes = Routes {},
+  // The paths are known not to have varied, in this run or any that it carried on from. A variance
+  // of 0 is only believed if so.
+  are_paths_alike: Bool = false,
 }
 
 pub fn summarize<n>(ladder: Ladder<n>, weak_order: WeakOrder) -> Report {

@@ -73,11 +73,10 @@ test "a report prints as its figures and a table" {
     """
 }
 
-test "a report's routes are neither compared nor printed" {
-  ladder = ladder_of([[9.0, 9.0], [0.0, 0.0], [0.0, 0.0]])
-  bare = summarize(ladder, 1.0)
-  routed = Report { ..bare, routes: ladder.routes() }
-  expect routed.routes.levels.size == 3 and routed == bare and "{routed}" == "{bare}"
+test "whether the paths were alike isn't printed" {
+  bare = summarize(ladder_of([[9.0, 9.0], [0.0, 0.0], [0.0, 0.0]]), 1.0)
+  alike = Report { ..bare, are_paths_alike: true }
+  expect not bare.are_paths_alike and "{alike}" == "{bare}"
 }
 
 type Rows = List<[i16; 2]> where 3 <= it.size <= 30

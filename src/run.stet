@@ -1,7 +1,7 @@
 // Takes a run from its pilot samples, or from an earlier report, to its own report.
 
-import ./ends { Routes, Trail }
-import ./ladder { Grid, Ladder, NotFinite, Rung, Sample, draw_sample, routes_leave_one_path }
+import ./ends { Trail }
+import ./ladder { Grid, Ladder, NotFinite, Rung, Sample, draw_sample }
 import ./plan { Count, Goal, next_move }
 import ./report { Level, Report, is_possible, ladder_from, overflowing_level, summarize }
 
@@ -69,10 +69,10 @@ pub fn to_goal<n>(
   }
 
   // So that holds over a chain of runs too.
-  claim if succeeds and has_no_variance(result) { not result.routes.levels.is_empty() }
-  claim if succeeds { has_true_routes<n>(result, earlier) }
-  claim if fails OutOfBudget { report } { has_true_routes<n>(report, earlier) }
-  claim if fails NoVariance { report } { report.routes.levels.is_empty() }
+  claim if succeeds and has_no_variance(result) { result.are_paths_alike }
+  claim if succeeds { remembers_variation<n>(result, earlier) }
+  claim if fails OutOfBudget { report } { remembers_variation<n>(report, earlier) }
+  claim if fails NoVariance { report } { not report.are_paths_alike }
 
   // Any other earlier report panics, even if the budget is too small.
   claim if earlier is some(report) {
@@ -90,17 +90,17 @@ pub fn to_goal<n>(
   claim before summarize<n>(_, order) { identical(order, goal.weak_order) }
   claim if succeeds {
     last summarize<n> returned found
-      and identical(result, Report { ..found, routes: result.routes })
+      and identical(result, Report { ..found, are_paths_alike: result.are_paths_alike })
   }
 
   claim if fails OutOfBudget { report } {
     last summarize<n> returned found
-      and identical(report, Report { ..found, routes: report.routes })
+      and identical(report, Report { ..found, are_paths_alike: report.are_paths_alike })
   }
 
   claim if fails NoVariance { report } {
     last summarize<n> returned found
-      and identical(report, Report { ..found, routes: report.routes })
+      and identical(report, Report { ..found, are_paths_alike: report.are_paths_alike })
   }
 
   var ladder = match earlier {
@@ -129,18 +129,14 @@ pub fn to_goal<n>(
       }
       :finish => {
         is_flat = report.levels.all(level => level.variance == 0.0)
-        report.routes = routes_of(ladder, earlier)
-        prove has_true_routes<n>(report, earlier)
-        if is_flat and report.routes.levels.is_empty() { fail NoVariance { report } }
-        prove if is_flat { paths_were_alike<n>() } by {
-          routes_leave_one_path(ladder, report.routes)
-        }
-
+        report.are_paths_alike = are_paths_alike(ladder, earlier)
+        prove remembers_variation<n>(report, earlier)
+        if is_flat and not report.are_paths_alike { fail NoVariance { report } }
         return report
       }
       :give_up => {
-        report.routes = routes_of(ladder, earlier)
-        prove has_true_routes<n>(report, earlier)
+        report.are_paths_alike = are_paths_alike(ladder, earlier)
+        prove remembers_variation<n>(report, earlier)
         fail OutOfBudget { report }
       }
     }
@@ -248,13 +244,8 @@ proof fn a_short_level_leaves_room<n>(rungs: [Rung<n>], levels: [Level], pilot_s
 }
 
 // If the earlier paths varied, or may have, then so have the run's, whatever the new ones did.
-fn routes_of<n>(ladder: Ladder<n>, earlier: Report?) -> Routes {
-  claim if not result.levels.is_empty() {
-    keeps_routes_of(result, earlier) and ladder.keeps_to(result, ladder.rungs.size)
-  }
-
-  report = earlier else return ladder.routes()
-  if report.routes.levels.is_empty() { Routes {} } else { ladder.routes(report.routes) }
+fn are_paths_alike<n>(ladder: Ladder<n>, earlier: Report?) -> Bool {
+  (earlier?.are_paths_alike else true) and not ladder.have_paths_varied()
 }
 
 // Adds so many samples to each level, or as many as the budget has room for.
@@ -313,24 +304,10 @@ pub spec fn paths_were_alike<n>() -> Bool {
   }
 }
 
-// A report only has routes if any earlier one did. It keeps those, and each new path took its
-// level's.
-pub spec fn has_true_routes<n>(report: Report, earlier: Report?) -> Bool {
-  routes = report.routes
-  if not routes.levels.is_empty() {
-    keeps_routes_of(routes, earlier)
-      and report.levels.size <= routes.levels.size
-      and every draw_sample<n>(grid, trail, _) returned sample {
-        any i, level in report.levels {
-          grid.is_charged(level.steps_per_sample) and routes.levels[i].is_taken(trail, sample.end)
-        }
-      }
-  }
-}
-
-spec fn keeps_routes_of(routes: Routes, earlier: Report?) -> Bool {
-  if earlier is some(report) {
-    not report.routes.levels.is_empty() and routes.starts_with(report.routes)
+// A report only says that its paths were alike if this run's were, and any earlier report says so.
+spec fn remembers_variation<n>(report: Report, earlier: Report?) -> Bool {
+  if report.are_paths_alike {
+    paths_were_alike<n>() and if earlier is some(given) { given.are_paths_alike }
   }
 }
 

@@ -1,5 +1,4 @@
 import random
-import ./ends { Route }
 import ./helpers { worth }
 
 // Makes a run whose paths all end alike, from just its samples' values.
@@ -182,7 +181,7 @@ test "a run keeps the rules, however it ends" (
   }
 }
 
-test "a report has each level's route if its paths were alike, even when it's out of budget" {
+test "a report says whether its paths were alike, even when it's out of budget" {
   (tolerance, spread) = (each(10.0, 0.001), each(0.0, 1.0))
   var rng = random.new(1)
   report = to_goal<2>(Goal { tolerance, budget: 80, pilot_samples: 2 }, 1, (grid, edit trail) => {
@@ -192,8 +191,54 @@ test "a report has each level's route if its paths were alike, even when it's ou
     failure.report
   }
 
-  routes = [4.0, 8.0, 16.0].map(end => Route { variables: [[1.0, 0.0], [2.0, end]] })
-  expect report.routes.levels == if spread == 0.0 { routes } else { [] }
+  expect report.are_paths_alike == (spread == 0.0)
+}
+
+// One run of a chain whose samples never vary. It adds two to each level. If it `is_rebuilt`, it
+// starts from just the figures so far. If it `is_short`, it runs out of budget.
+data FlatLeg { place: Bool, variation: Variation, is_rebuilt: Bool, is_short: Bool }
+type Variation = alike | at_date(FirstLevel) | at_end(FirstLevel)
+type FirstLevel = Int where 0 <= it < 3
+type FlatLegs = List<FlatLeg> where it.size <= 5
+
+test "a chain is refused just when one of its runs varied, or it began from bare figures" (
+  legs: FlatLegs,
+) {
+  var earlier: Report? = none, has_varied = false, count = 0.0
+  for index, leg in legs {
+    if leg.is_rebuilt and earlier is some(report) {
+      Report { estimate, sampling_error, bias, steps, levels, .. } = report
+      earlier = Report { estimate, sampling_error, bias, steps, levels }
+      has_varied = true
+    }
+
+    if leg.variation is not :alike { has_varied = true }
+
+    pilot_samples = 2 * (index + 1)
+    goal = Goal {
+      tolerance: if leg.is_short { 0.1 } else { 10.0 },
+      budget: 40 * pilot_samples,
+      pilot_samples,
+    }
+
+    var is_refused = false
+    earlier = to_goal<1>(goal, 1, (grid, edit trail) => {
+      level = [4, 8, 16].find(grid.fine_steps()) else panic("too many levels")
+      place = F64(Int(leg.place))
+      count += 1.0
+      trail.states[0] = [if leg.variation == :at_date(level) { count } else { place }]
+      Sample { value: 1.0, end: [if leg.variation == :at_end(level) { count } else { place }] }
+    }, earlier) catch failure {
+      is_refused = failure is NoVariance(_)
+      match failure {
+        NoVariance { report } => report
+        OutOfBudget { report } => report
+        else => panic("{failure}")
+      }
+    }
+
+    expect is_refused == (has_varied and not leg.is_short)
+  }
 }
 
 // One run of a chain. Its budget is `spare` more than the least that it can start with, less 2.

@@ -146,7 +146,8 @@ pub fn to_goal<n>(
   }
 }
 
-fn pilot<n>(
+// This is inlined so that a run with no dates skips their setup, which would add 8% to a short one.
+inline fn pilot<n>(
   goal: Goal,
   date_count: Size,
   simulate: fn(Grid, edit Trail<n>) -> Sample<n>,

@@ -921,6 +921,25 @@ test "a larger pilot tops up every earlier level, and the budget has to pay for 
   expect without_calls(most, first) fails BudgetTooSmall {}
 }
 
+test "a large earlier pilot doesn't add to the steps that a new goal takes" {
+  var calls = 0
+  first = growth(Goal { ..usual, tolerance: 0.1, pilot_samples: 100_000 }, none, edit calls)
+  expect first.levels.size == 4 and first.steps == 8_800_000
+
+  goal = Goal { tolerance: 0.01, budget: 9_472_000 }
+  second = growth(goal, first, edit calls)
+  expect second.levels[4..].map(level => level.samples) == [1000; 3] and calls == 672_000
+  expect second.steps == 9_472_000 and second.estimate.is_near(2.712992, 1e-6)
+  for budget in [13_800_000, 100_000_000] {
+    expect growth(Goal { ..goal, budget }, first, edit calls) == second and calls == 672_000
+  }
+
+  expect growth(Goal { ..goal, budget: 9_471_999 }, first, edit calls) fails OutOfBudget { report }
+    and report.levels.size == 6
+    and report.steps == 9_088_000
+    and growth(goal, report, edit calls) == second
+}
+
 test "a report that no run like this one could have made panics, whatever the budget" {
   first = rough_growth()
   (earlier, coarsest_steps, words) = each(

@@ -1,4 +1,5 @@
 // Runs out of budget on an option and carries on, with 100 seeds. Every second run has to succeed.
+// Then carries on from a pilot that was far larger than the new goal needs.
 
 import mlmc { Goal, OutOfBudget, Report }
 import parallel
@@ -32,6 +33,29 @@ fn needs_no_more(report: Report) -> Bool {
     and rng.normal() == untouched.normal()
 }
 
+fn noisy_growth(given: Goal, edit rng: random.Rng, earlier: Report? = none) -> Report {
+  mlmc.estimate(
+    1.0,
+    1.0,
+    (_, x) => x,
+    (_, x) => 0.3 * x,
+    x => x,
+    given,
+    () => rng.normal(),
+    earlier,
+  )
+}
+
+// A run from nothing takes about 824,000 steps.
+fn is_thrifty_after_a_large_pilot() -> Bool {
+  var rng = random.new(1)
+  first = noisy_growth(Goal { ..goal, tolerance: 0.1, pilot_samples: 1_000_000 }, edit rng)
+  second = noisy_growth(Goal { ..goal, tolerance: 0.01 }, edit rng, first)
+  new_steps = second.steps - first.steps
+  Console.print("after a large pilot, found {second.estimate.to_fixed(4)} in {new_steps} new steps")
+  first.steps == 88_000_000 and second.estimate.is_near(2.71828, 0.015) and new_steps < 2_000_000
+}
+
 fn main() -> u8 {
   reports = parallel.filled_by(100, in_two_runs)
   actual = root_mean_square(reports, report => report.estimate - 10.4506)
@@ -39,5 +63,6 @@ fn main() -> u8 {
   steps = reports.sum(report => report.steps) / reports.size
   Console.print("off by {actual.to_fixed(4)}, reported {reported.to_fixed(4)}, in {steps} steps")
   is_accurate = actual < 0.06 and actual <= reported * slack
-  if is_accurate and steps < 1_250_000 and reports.all(needs_no_more) { 0 } else { 1 }
+  is_thrifty = steps < 1_250_000 and reports.all(needs_no_more)
+  if is_accurate and is_thrifty and is_thrifty_after_a_large_pilot() { 0 } else { 1 }
 }

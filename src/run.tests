@@ -241,6 +241,54 @@ test "a chain is refused just when one of its runs varied, or it began from bare
   }
 }
 
+// A made-up process, whose corrections' variance halves with their step.
+data Steady { bias: Small, spread: Small, eighths: Small }
+
+// There's no luck in this, as a level's samples lie on each side of their mean in turn.
+fn Steady.run(self, goal: Goal, earlier: Report? = none) -> Report {
+  var sides = Map<Int, F64>()
+  run_with(goal, grid => {
+    edit side = sides.get_or_insert(grid.fine_steps(), F64(@spread - 1))
+    side = -side
+    match grid {
+      :single(steps) => F64(@bias) / F64(steps) + side
+      :pair(steps) => -F64(@bias) / F64(2 * steps) + side * F64(@eighths) / 8.0 / F64(steps).sqrt()
+    }
+  }, earlier)
+}
+
+// The earlier report has the first levels of a run from nothing. Each has either just its pilot, or
+// `factor` times the samples that that run needed.
+test "however many samples earlier levels have to spare, a run doesn't take more for them" (
+  process: Steady,
+  is_padded: [Bool; 5],
+) {
+  (weak_order, level_count) = (each(1.0, 0.5), each(3, 5))
+  goal = Goal {
+    tolerance: 0.5,
+    budget: Int.max_value(),
+    coarsest_steps: 1,
+    pilot_samples: 20,
+    weak_order,
+  }
+
+  alone = process.run(goal)
+
+  var new_steps = List<Int>()
+  for factor in [1, 2, 10, 1_000_000] {
+    var earlier = Report { ..alone, levels: alone.levels.first_items(level_count) }
+    for i, edit level in earlier.levels {
+      level.samples = if is_padded[i] { factor * level.samples } else { goal.pilot_samples }
+    }
+
+    earlier.steps = earlier.levels.sum(level => level.samples * level.steps_per_sample)
+    new_steps.push(process.run(goal, earlier).steps - earlier.steps)
+  }
+
+  // Any change in the counts can tip a bias that's on the edge of its share, and so add a level.
+  expect new_steps.all(steps => steps <= new_steps[0] + alone.steps)
+}
+
 // One run of a chain. Its budget is `spare` more than the least that it can start with, less 2.
 data Leg { spare: u16, pilot_size: Small, precision: u8, eighths: Small }
 type Legs = List<Leg> where it.size <= 5

@@ -45,6 +45,7 @@
 - With a duration of 0, a date at 0 acts once, before the steps.
 - On each date, a pair's fine path acts before its coarse one.
 - The earlier report is an argument beside the goal, and not one of its fields. A budget that can't bring its levels up to the pilot is too small.
+- For rule 16, a goal needs each level's pilot, and the samples that bring the sampling error within its share. Once only the bias is in doubt, it also needs all of the finest level's. A run from nothing has none to spare.
 - A report may have one field beyond its first five, to remember whether its paths varied. It has a default and isn't printed, but it may be compared.
 - Paths are compared only within each run. A chain's paths have varied if they did in any one of its runs, or if it began from a report rebuilt from just its figures. README.md has to give that limit.
 - An earlier report panics unless its table is one that a run could make. That has three levels or more, whose steps double and are charged as a run charges them. Each has at least two samples, and a variance that isn't negative and didn't overflow. Its means have a finite sum, and its steps add up to the report's.

@@ -152,6 +152,7 @@ level  steps/path    samples       mean   variance       steps
 - **It's up to you that the equation, the outcome and the dates are the same, and that the random numbers are new.** Nothing can check that. Starting again from the same seed counts samples twice, so the errors look smaller than they are. Go on with the same generator, or use another seed.
 - **The budget and the report's steps include the earlier steps.**
 - The new report covers the old and new samples together, with both errors worked out afresh at the new goal's `weak_order`. If that goal is already met, the run takes no step. Any report can be carried on from, whether its run succeeded or failed.
+- Samples that the earlier levels have beyond the new goal's needs are kept, and don't make the run take more. After a large pilot, a new level starts with only what the new goal calls for.
 - A larger `pilot_samples` first brings every earlier level up to it. That's how to carry on after `NoVariance` if the outcome is rare, and the run fails with it again while no sample has differed. To raise `coarsest_steps`, start afresh.
 - It panics if the report's level 0 has a different number of steps than this run's would, or if no run could have made its table, or its `steps` aren't that table's total. `BadDate` comes first, then these, then the budget.
 - **Paths are compared only within each run.** A chain's paths have varied if they did in any one of its runs, or if it began from a report rebuilt from just its figures. So a difference between two runs goes unnoticed, and a run that adds only one sample to a level has nothing to compare it with. That only matters if every variance is 0, when paths that varied fail the run with `NoVariance`.
@@ -253,6 +254,7 @@ The compiler also checks, for a system of two variables with dates or without, t
 
 - The arithmetic of means and variances, the two error figures, and where samples go, at weak orders of 1 and less.
 - That carrying on keeps the earlier means and variances, and takes no step for a goal that's met. Chains of up to five runs are compared with every sample and step that they took. Two options are each priced in two runs 100 times (test/carry_on.stet and test/dates.stet).
+- That an earlier report's spare samples don't add to a run's steps. Made-up runs are compared with and without them, allowing for a bias that's on the edge of its share.
 - That an impossible mean or variance in an earlier report panics, and that a real report never does.
 - The join between the proofs of a run and those of a sample: that a run calls the sampling function once for each sample that it counts, and changes neither the steps that it asks for nor the answer. Tests compare a report's steps with the calls that `drift` gets, and repeat a run in huge and tiny units.
 - That `estimate` and `estimate_with_dates` pass on `start` as it is, and that all four functions pass on `normal` as it is.

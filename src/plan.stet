@@ -51,7 +51,12 @@ const steepest_fall = 8.0.sqrt()
 // nothing. That noise is held to this fraction of the sampling error.
 const bias_noise = 1.0 / 3.0
 
-pub fn next_move(report: Report, goal: Goal) -> Move {
+// What an earlier report's levels have beyond the goal's needs: the steps of all those samples, and
+// how many of them are at the finest level. The rules that scale with the work so far leave it out.
+data Surplus { steps: Int = 0, finest_samples: Int = 0 }
+
+// `earlier` is the report that the run carried on from.
+pub fn next_move(report: Report, goal: Goal, earlier: Report? = none) -> Move {
   require report.levels.size >= 1, 0 <= report.steps <= goal.budget
 
   claim (result is :finish)
@@ -77,19 +82,39 @@ pub fn next_move(report: Report, goal: Goal) -> Move {
   steps_left = goal.budget - report.steps
   if report.sampling_error <= share and report.bias <= share { return :finish }
 
+  surplus = if earlier is some(given) { surplus_of(given, report, goal) } else { Surplus {} }
+
+  // Once only the bias is in doubt, the goal needs all of the finest level's samples to judge it.
+  spare = if report.sampling_error > share { surplus.finest_samples } else { 0 }
+
   // The variances are only estimates, so a round does about as much as all those before it.
   target = max(aim * share, report.sampling_error / 2.0.sqrt())
-  counts = extra_samples(report.levels, target, goal.weak_order, steps_left)
+  counts = extra_samples(report.levels, target, goal.weak_order, steps_left, spare)
   can_sample = counts.any(count => count > 0)
 
   // A level can't be taken away again, so a bias that may be just noise is measured better first.
   is_bias_larger = least_bias(report, goal.weak_order) >= max(report.sampling_error, share)
   if report.bias > share and (is_bias_larger or not can_sample) {
-    count = first_samples(report, goal.pilot_samples, steps_left) else return :give_up
+    count = first_samples(report, surplus, goal.pilot_samples, steps_left) else return :give_up
     return :add_level(count)
   }
 
   if can_sample { :sample(counts) } else { :give_up }
+}
+
+// The goal needs each level's pilot, and the samples that bring the sampling error within its
+// share.
+fn surplus_of(earlier: Report, report: Report, goal: Goal) -> Surplus {
+  (needed, _) = samples_for_error(report.levels, aim * goal.share())
+  var surplus = Surplus {}
+  for i, level in earlier.levels {
+    kept = needed[i].ceil().to_int_clamped(goal.pilot_samples, Int.max_value())
+    spare = max(level.samples - kept, 0)
+    surplus.steps += spare * level.steps_per_sample
+    if i == report.levels.size - 1 { surplus.finest_samples = spare }
+  }
+
+  surplus
 }
 
 // The estimated bias, less two of the standard errors that the finest level gives it.
@@ -101,7 +126,12 @@ fn least_bias(report: Report, weak_order: WeakOrder) -> F64 {
 }
 
 // Returns the samples to start a finer level with, or none if there's no room for its pilot.
-fn first_samples(report: Report, pilot_samples: PilotSamples, steps_left: Int) -> Count? {
+fn first_samples(
+  report: Report,
+  surplus: Surplus,
+  pilot_samples: PilotSamples,
+  steps_left: Int,
+) -> Count? {
   require report.levels.size >= 1
 
   finest = report.levels[report.levels.size - 1]
@@ -109,8 +139,9 @@ fn first_samples(report: Report, pilot_samples: PilotSamples, steps_left: Int) -
   room = steps_left / cost
   if room < pilot_samples { return none }
 
-  least = least_samples(F64(report.steps), report.levels.size + 1, cost)
-  max(least, F64(finest.samples) / steepest_fall).to_int_clamped(pilot_samples, room)
+  least = least_samples(F64(report.steps - surplus.steps), report.levels.size + 1, cost)
+  previous = F64(finest.samples - surplus.finest_samples)
+  max(least, previous / steepest_fall).to_int_clamped(pilot_samples, room)
 }
 
 // Returns the samples to add to each level to bring the sampling error down to `target`. If they
@@ -120,10 +151,11 @@ fn extra_samples(
   target: F64,
   weak_order: WeakOrder,
   steps_left: Int,
+  spare: Int = 0,
 ) -> List<Count> {
   require steps_left >= 0
 
-  wanted = wanted_samples(levels, target, weak_order)
+  wanted = wanted_samples(levels, target, weak_order, spare)
   missing = List.filled_by(levels.size, i => max(wanted[i].ceil() - F64(levels[i].samples), 0.0))
   var steps = 0.0
   for i, level in levels { steps += missing[i] * F64(level.steps_per_sample) }
@@ -134,29 +166,43 @@ fn extra_samples(
   })
 }
 
-// A sampling error is cheapest when each level's samples are in proportion to √(variance / cost).
-// See Giles, "Multilevel Monte Carlo path simulation", 2008.
-fn wanted_samples(levels: [Level], target: F64, weak_order: WeakOrder) -> List<F64> {
+// Returns the samples for a sampling error of `target`, with enough at the finest level to judge
+// the bias by. `spare` of the samples that it has are surplus.
+fn wanted_samples(
+  levels: [Level],
+  target: F64,
+  weak_order: WeakOrder,
+  spare: Int = 0,
+) -> List<F64> {
+  var (wanted, total_steps) = samples_for_error(levels, target)
+  finest = levels.last() else return wanted
+
+  // At a low weak order this is costly, so a round may double the work but no more.
+  spread = finest.variance.sqrt() / target
+  for_bias = (spread / bias_noise / correction_per_bias(weak_order)).powi(2)
+  most = max(total_steps / F64(finest.steps_per_sample), 2.0 * F64(finest.samples - spare))
+  edit count = wanted[levels.size - 1]
+  count = max(count, min(for_bias, most))
+  wanted
+}
+
+// Returns each level's samples for a sampling error of `target`, and the fewest steps that could
+// reach it. That takes samples in proportion to √(variance / cost). See Giles, "Multilevel Monte
+// Carlo path simulation", 2008.
+fn samples_for_error(levels: [Level], target: F64) -> (List<F64>, F64) {
   scale = levels.sum(level => level.variance.sqrt() / target * F64(level.steps_per_sample).sqrt())
   total_steps = scale * scale
 
   var wanted = List<F64>()
   for i, level in levels {
     spread = level.variance.sqrt() / target
-    cost = F64(level.steps_per_sample)
-    cheapest = scale * spread / cost.sqrt()
+    cheapest = scale * spread / F64(level.steps_per_sample).sqrt()
     var count = max(cheapest, least_samples(total_steps, levels.size, level.steps_per_sample))
     if i >= 2 { count = max(count, wanted[i - 1] / steepest_fall) }
-    if i == levels.size - 1 {
-      // At a low weak order this is costly, so a round may double the work but no more.
-      for_bias = (spread / bias_noise / correction_per_bias(weak_order)).powi(2)
-      count = max(count, min(for_bias, max(total_steps / cost, 2.0 * F64(level.samples))))
-    }
-
     wanted.push(count)
   }
 
-  wanted
+  (wanted, total_steps)
 }
 
 fn least_samples(total_steps: F64, level_count: Int, cost: Steps) -> F64 {

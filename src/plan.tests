@@ -58,6 +58,35 @@ test "a level that's added late in a long run starts with more than a pilot" {
   expect next_move(report, Goal { ..goal, budget: 48_300 }) == :add_level(100)
 }
 
+// The noisy level has a variance of 2400, so the goal needs 2499 samples there, and 313 at the
+// next.
+test "a new level starts from the earlier samples that the goal needs, and all of the run's own" {
+  levels: List<Level> = [level_with(1, 2400.0, 240_000), level_with(1, 0.0, 240_000)]
+  report = Report { estimate: 0.0, sampling_error: 0.1, bias: 2.0, steps: 480_000, levels }
+  expect next_move(report, goal, report) == :add_level(110)  // That's 313 / √8.
+
+  var earlier = report
+  earlier.levels[1].samples = each(2, 313)
+  expect next_move(report, goal, earlier) == next_move(report, goal)
+
+  earlier.levels[1].samples = 239_000
+  expect next_move(report, goal, earlier) == :add_level(464)  // That's 1313 / √8.
+}
+
+// At this weak order, judging the bias would take over 50,000 samples of the finest level.
+test "a finest level with samples to spare is only doubled if the bias alone is in doubt" {
+  slower = Goal { ..goal, weak_order: 0.25 }
+  var report = report_with(1.2, 1.2, 10_000)
+  report.levels[1].samples = 20_000
+  report.steps = 30_000
+  report.levels[1].variance = 200.0
+  expect next_move(report, slower) is :sample([_, 20_000])
+  expect next_move(report, slower, report) is :sample([_, 0])
+
+  report.sampling_error = 1.0
+  expect next_move(report, slower, report) is :sample([_, 20_000])
+}
+
 test "sampling goes on to the budget's last step" {
   expect next_move(report_with(9.0, 0.0), Goal { ..goal, budget: 21 }) == :sample([1, 0])
   expect next_move(report_with(9.0, 0.0), Goal { ..goal, budget: 20 }) == :give_up

@@ -118,7 +118,7 @@ pub fn to_goal<n>(
     var report = summarize(ladder, goal.weak_order)
     if overflowing_level(report.levels) is some(level) { fail NotFinite { level } }
     prove is_sound(report, goal, earlier)
-    match next_move(report, goal) {
+    match next_move(report, goal, earlier) {
       :sample(counts) => sample_levels(edit ladder, counts, simulate)
       :add_level(count) => {
         ladder.add_level()

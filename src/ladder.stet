@@ -104,9 +104,23 @@ pub fn Ladder.have_paths_varied(self) -> Bool {
 
 // Each sample that a call has drawn so far is in its level's record of where the paths went.
 pub spec fn Ladder.has_noted_the_ends(self) -> Bool {
-  every draw_sample<n>(grid, reached, _) returned sample {
-    any rung in @rungs {
-      rung.grid == grid and rung.ends.allows(sample.end) and rung.arrivals.allows(reached)
+  every draw_sample<n>(grid, reached, _) returned sample { @allows(grid, reached, sample.end) }
+}
+
+// Says that a sample of this grid may have had this trail and this end.
+pub spec fn Ladder.allows(self, grid: Grid, trail: Trail<n>, end: [F64; n]) -> Bool {
+  any rung in @rungs {
+    rung.grid == grid and rung.ends.allows(end) and rung.arrivals.allows(trail)
+  }
+}
+
+// A ladder whose paths haven't varied allows only one path for each grid.
+pub proof fn one_path_for_each_grid<n>(ladder: Ladder<n>) {
+  require not ladder.have_paths_varied()
+
+  claim every grid: Grid, trail: Trail<n>, end: [F64; n], other_trail: Trail<n>, other_end: [F64; n] {
+    if ladder.allows(grid, trail, end) and ladder.allows(grid, other_trail, other_end) {
+      end == other_end and trail == other_trail
     }
   }
 }

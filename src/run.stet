@@ -1,7 +1,7 @@
 // Takes a run from its pilot samples, or from an earlier report, to its own report.
 
 import ./ends { Trail }
-import ./ladder { Grid, Ladder, NotFinite, Rung, Sample, draw_sample }
+import ./ladder { Grid, Ladder, NotFinite, Rung, Sample, draw_sample, one_path_for_each_grid }
 import ./plan { Count, Goal, next_move }
 import ./report { Level, Report, is_possible, ladder_from, overflowing_level, summarize }
 
@@ -130,13 +130,19 @@ pub fn to_goal<n>(
       :finish => {
         is_flat = report.levels.all(level => level.variance == 0.0)
         report.are_paths_alike = are_paths_alike(ladder, earlier)
-        prove remembers_variation<n>(report, earlier)
+        prove if report.are_paths_alike { paths_were_alike<n>() } by {
+          one_path_for_each_grid(ladder)
+        }
+
         if is_flat and not report.are_paths_alike { fail NoVariance { report } }
         return report
       }
       :give_up => {
         report.are_paths_alike = are_paths_alike(ladder, earlier)
-        prove remembers_variation<n>(report, earlier)
+        prove if report.are_paths_alike { paths_were_alike<n>() } by {
+          one_path_for_each_grid(ladder)
+        }
+
         fail OutOfBudget { report }
       }
     }

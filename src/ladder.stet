@@ -248,8 +248,10 @@ simd fn Rung.add_samples(
   for _ in 0..count {
     invariant identical(moments, rung.moments.plus_all(drawn<n>()))
 
-    // The level forgets no earlier path, and has noted each new one.
+    // The level forgets no earlier path.
     invariant ends.follows(rung.ends) and @arrivals.follows(rung.arrivals)
+
+    // It has noted each new one.
     invariant every draw_sample<n>(grid, reached, _) returned sample {
       grid == rung.grid and ends.allows(sample.end) and @arrivals.allows(reached)
     }

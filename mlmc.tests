@@ -2,22 +2,9 @@ import random
 import runtime
 import sim
 import tasks
-
-// A call option on a share that follows Black and Scholes's model. Their formula gives 10.4506.
-fn call_price(goal: Goal, seed: Int, edit steps: Int) -> Report {
-  var rng = random.new(seed)
-  estimate(
-    start: 100.0,
-    duration: 1.0,
-    drift: (_, price) => {
-      steps += 1
-      0.05 * price
-    },
-    noise: (_, price) => 0.2 * price,
-    outcome: price => (-0.05).exp() * max(price - 100.0, 0.0),
-    goal: goal,
-    normal: () => rng.normal(),
-  )
+import ./tests/problems {
+  area_under, call_price, even_dates, growth, noiseless, random_walk, rough_growth, stock,
+  unchanged, until, usual, without_calls,
 }
 
 test "it prices an option with many coarse paths and few fine ones" {
@@ -103,16 +90,8 @@ test "a start and a draw of any size or sign reach the path as they are" (a: i32
 test "a large constant in the outcome doesn't drown the part that varies" {
   base = each(0.0, 1e11)
   var rng = random.new(1)
-  pay = estimate(
-    start: 0.0,
-    duration: 1.0,
-    drift: (_, _) => 0.0,
-    noise: (_, _) => 1.0,
-    outcome: x => if x > 2.0 { base + 1.0 } else { base },
-    goal: Goal { tolerance: 0.001, budget: 1_000_000, coarsest_steps: 1, pilot_samples: 5000 },
-    normal: () => rng.normal(),
-  )
-
+  goal = Goal { tolerance: 0.001, budget: 1_000_000, coarsest_steps: 1, pilot_samples: 5000 }
+  pay = random_walk(x => if x > 2.0 { base + 1.0 } else { base }, goal, () => rng.normal())
   expect (pay.estimate - base).is_near(0.02275, 0.002)
 }
 
@@ -227,16 +206,7 @@ test "variables that share a source of noise are correlated" {
 // and no finer level would make up for it.
 test "a drift that stops at the start of a step stops there at every level" {
   goal = Goal { tolerance: 0.001, budget: 1_000_000, coarsest_steps: 10, pilot_samples: 2 }
-  distance = estimate(
-    start: 0.0,
-    duration: 1.0,
-    drift: (time, _) => if time <= 0.75 { 1.0 } else { 0.0 },
-    noise: (_, _) => 0.0,
-    outcome: x => x,
-    goal: goal,
-    normal: () => 0.0,
-  )
-
+  distance = area_under(time => if time <= 0.75 { 1.0 } else { 0.0 }, goal)
   expect distance.estimate.is_near(0.75, 0.001)
 }
 
@@ -257,34 +227,16 @@ test "a run fails if its answer is lost in adding up huge corrections" {
 
 // The chance is 0.00046, so the default pilot usually misses it, as this one does.
 test "a rare outcome that was missed isn't reported as impossible" {
-  var rng = random.new(1)
-  expect estimate(
-    start: 100.0,
-    duration: 1.0,
-    drift: (_, price) => 0.05 * price,
-    noise: (_, price) => 0.2 * price,
-    outcome: price => if price > 200.0 { 1.0 } else { 0.0 },
-    goal: Goal { tolerance: 0.0001, budget: 100_000_000 },
-    normal: () => rng.normal(),
-  ) fails NoVariance(failure)
+  var steps = 0
+  goal = Goal { ..usual, tolerance: 0.0001 }
+  expect stock(price => F64(Int(price > 200.0)), goal, 1, edit steps) fails NoVariance(failure)
     and failure.report.estimate == 0.0
     and failure.report.steps == 40_000
 }
 
 test "an outcome that ignores noisy paths is refused, with the report and a remedy" {
   var rng = random.new(1), steps = 0
-  expect estimate(
-    start: 0.0,
-    duration: 1.0,
-    drift: (_, _) => {
-      steps += 1
-      0.0
-    },
-    noise: (_, _) => 1.0,
-    outcome: _ => 7.0,
-    goal: Goal { tolerance: 0.01, budget: 100_000_000 },
-    normal: () => rng.normal(),
-  ) fails NoVariance(failure)
+  expect always_seven(1000, none, () => rng.normal(), edit steps) fails NoVariance(failure)
     and failure.report.estimate == 7.0
     and failure.report.total_error() == 0.0
     and failure.report.levels.map(level => level.samples) == [1000, 1000, 1000]
@@ -406,15 +358,8 @@ test "steps that are unstable can show nothing if the outcome is bounded" {
 test "a pilot that misses a rare outcome shows as a variance of 0, and fails the run" {
   var rng = random.new(1)
   goal = Goal { tolerance: 1e-8, budget: 100_000 }
-  expect estimate(
-    0.0,
-    1.0,
-    (_, _) => 0.0,
-    (_, _) => 1.0,
-    x => if x > 5.0 { 1.0 } else { 0.0 },
-    goal,
-    () => rng.normal(),
-  ) fails NoVariance(failure) and failure.report.levels[0].variance == 0.0
+  expect random_walk(x => F64(Int(x > 5.0)), goal, () => rng.normal()) fails NoVariance(failure)
+    and failure.report.levels[0].variance == 0.0
 }
 
 // The chance is 0.7994, but paths of 16 steps or fewer end near 2.64 at most, and seldom reach 2.7.
@@ -470,8 +415,7 @@ test "raising what NoVariance names finds an outcome that the first levels don't
 
 test "a weak order that's too high shows as means that fall by less than half" {
   goal = Goal { tolerance: 0.06, budget: 100_000, pilot_samples: 2 }
-  area =
-    estimate(0.0, 1.0, (t, _) => 0.5 / (1.0 - t).sqrt(), (_, _) => 0.0, x => x, goal, () => 0.0)
+  area = area_under(t => 0.5 / (1.0 - t).sqrt(), goal)
   for i in 2..area.levels.size { expect area.levels[i].mean > 0.6 * area.levels[i - 1].mean }
 }
 
@@ -481,23 +425,14 @@ test "a weak order that's too high shows as means that fall by less than half" {
 test "a jump is measured rightly if a step of level 0 starts there" {
   stop = F64(each(0..=100)) / 100.0
   goal = Goal { tolerance: 0.001, budget: 1_000_000, coarsest_steps: 100, pilot_samples: 2 }
-  distance = estimate(
-    start: 0.0,
-    duration: 1.0,
-    drift: (time, _) => if time < stop { 1.0 } else { 0.0 },
-    noise: (_, _) => 0.0,
-    outcome: x => x,
-    goal: goal,
-    normal: () => 0.0,
-  )
-
+  distance = area_under(time => until(stop, 1.0, time), goal)
   expect distance.estimate.is_near(stop, distance.bias + 1e-12)
 }
 
 // By default, the error is 1.6 tolerances, and over twice what's reported.
 test "a lower weak order covers the bias where the corrections change sign" {
   goal = Goal { tolerance: 0.0014, budget: 1_000_000, pilot_samples: 2, weak_order: 0.5 }
-  area = estimate(0.0, 1.0, (t, _) => t * (t - 0.906), (_, _) => 0.0, x => x, goal, () => 0.0)
+  area = area_under(t => t * (t - 0.906), goal)
   expect area.levels[1].mean * area.levels[2].mean < 0.0
   expect area.estimate.is_near(1.0 / 3.0 - 0.906 / 2.0, area.bias)
 }
@@ -507,39 +442,6 @@ test "small steps count if a large variable is measured from its start" {
   goal = Goal { tolerance: 0.005, budget: 1_000_000, coarsest_steps: 1000, pilot_samples: 2 }
   total = estimate(0.0, 1.0, (_, _) => 0.05, (_, _) => 0.0, gain => 1e12 + gain, goal, () => 0.0)
   expect total.estimate == 1e12 + 0.05
-}
-
-const usual = Goal { tolerance: 0.005, budget: 100_000_000 }
-
-// These are k / count, for k from 1 to count.
-fn even_dates(count: Int) -> List<F64> { List.filled_by(count, k => F64(k + 1) / F64(count)) }
-
-// Estimates x, in an equation that has no noise.
-fn noiseless(
-  start: F64,
-  drift: fn(F64) -> F64,
-  dates: [F64],
-  action: fn(Int, F64, F64) -> F64,
-  goal: Goal = usual,
-  duration: TimeSpan = 1.0,
-) -> Report {
-  estimate_with_dates(
-    start,
-    duration,
-    (t, _) => drift(t),
-    (_, _) => 0.0,
-    dates,
-    action,
-    x => x,
-    goal,
-    () => 1.0,
-  )
-}
-
-fn unchanged(_index: Int, _date: F64, x: F64) -> F64 { x }
-
-fn until(stop: F64, rate: F64, time: F64) -> F64 {
-  if time < stop { rate } else { 0.0 }
 }
 
 test "a step starts on a date, and the report and the budget count the steps that it adds" {
@@ -716,8 +618,13 @@ test "one variable that any one action blows up fails the run at that level" {
   ) fails NotFinite { level } and level == (bad_call + 6) / 12
 }
 
-fn chance_of_fifty(strength: F64) -> Report {
-  var rng = random.new(1)
+// No walk gets that far, so the date wipes the state, and only there can paths be told apart.
+fn chance_of_fifty(
+  pilot_samples: PilotSamples,
+  earlier: Report?,
+  normal: fn() -> F64,
+  strength: F64 = 1.0,
+) -> Report {
   estimate_with_dates(
     start: 0.0,
     duration: 1.0,
@@ -726,15 +633,17 @@ fn chance_of_fifty(strength: F64) -> Report {
     dates: [1.0],
     action: (_, _, x) => if x > 50.0 { 1.0 } else { 0.0 },
     outcome: x => x,
-    goal: usual,
-    normal: () => rng.normal(),
+    goal: Goal { ..usual, pilot_samples },
+    normal: normal,
+    earlier: earlier,
   )
 }
 
 test "an action that makes different paths end alike doesn't pass for certainty" {
-  certain = chance_of_fifty(0.0)
+  var rng = random.new(1), same = random.new(1)
+  certain = chance_of_fifty(1000, none, () => rng.normal(), strength: 0.0)
   expect certain.estimate == 0.0 and certain.steps == 40_000
-  expect chance_of_fifty(1.0) fails NoVariance { report }
+  expect chance_of_fifty(1000, none, () => same.normal()) fails NoVariance { report }
     and report == Report { ..certain, are_paths_alike: false }
 }
 
@@ -840,43 +749,6 @@ test "a jump is measured rightly if there's a date on it" {
   expect distance.estimate.is_near(stop, 1e-12)
 }
 
-// With n steps, this ends at (1 + 1/n)^n. `calls` counts the drift's.
-fn growth(goal: Goal, earlier: Report?, edit calls: Int) -> Report {
-  calls = 0
-  estimate(
-    1.0,
-    1.0,
-    (_, x) => {
-      calls += 1
-      x
-    },
-    (_, _) => 0.0,
-    x => x,
-    goal,
-    () => 1.0,
-    earlier,
-  )
-}
-
-fn rough_growth() -> Report {
-  var calls = 0
-  growth(Goal { ..usual, tolerance: 0.1 }, none, edit calls)
-}
-
-// Carries on in a run that mustn't call any of the user's functions.
-fn without_calls(goal: Goal, earlier: Report) -> Report {
-  estimate(
-    start: 0.0,
-    duration: 1.0,
-    drift: (_, _) => panic("drift was called"),
-    noise: (_, _) => panic("noise was called"),
-    outcome: _ => panic("outcome was called"),
-    goal: goal,
-    normal: () => panic("normal was called"),
-    earlier: earlier,
-  )
-}
-
 test "a run that carries on takes only the steps that the earlier one didn't" {
   first = rough_growth()
   expect first.levels.size == 4 and first.steps == 88_000 and first.estimate.is_near(2.676990, 1e-6)
@@ -956,7 +828,7 @@ test "a report that no run like this one could have made panics, whatever the bu
 
 // The chance that a random walk ends above 3.3, which is 0.00048.
 fn rare_end(goal: Goal, earlier: Report?, normal: fn() -> F64) -> Report {
-  estimate(0.0, 1.0, (_, _) => 0.0, (_, _) => 1.0, x => F64(Int(x > 3.3)), goal, normal, earlier)
+  random_walk(x => F64(Int(x > 3.3)), goal, normal, earlier)
 }
 
 test "carrying on doesn't pass a missed outcome for certainty, and a larger pilot finds it" {
@@ -970,20 +842,37 @@ test "carrying on doesn't pass a missed outcome for certainty, and a larger pilo
     and found.estimate.is_near(0.00048, 0.00015)
 }
 
-fn always_seven(pilot_samples: PilotSamples, earlier: Report?, normal: fn() -> F64) -> Report {
-  goal = Goal { ..usual, tolerance: 0.01, pilot_samples }
-  estimate(0.0, 1.0, (_, _) => 0.0, (_, _) => 1.0, _ => 7.0, goal, normal, earlier)
+// A walk whose outcome ignores it. `steps` counts the drift's calls.
+fn always_seven(
+  pilot_samples: PilotSamples,
+  earlier: Report?,
+  normal: fn() -> F64,
+  edit steps: Int,
+) -> Report {
+  estimate(
+    start: 0.0,
+    duration: 1.0,
+    drift: (_, _) => {
+      steps += 1
+      0.0
+    },
+    noise: (_, _) => 1.0,
+    outcome: _ => 7.0,
+    goal: Goal { ..usual, tolerance: 0.01, pilot_samples },
+    normal: normal,
+    earlier: earlier,
+  )
 }
 
 test "paths are compared within each run, and a chain remembers any run in which they varied" {
-  var rng = random.new(1)
-  expect always_seven(1000, none, () => rng.normal()) fails NoVariance { report }
-    and always_seven(1001, report, () => 0.0) fails NoVariance(_)
+  var rng = random.new(1), steps = 0
+  expect always_seven(1000, none, () => rng.normal(), edit steps) fails NoVariance { report }
+    and always_seven(1001, report, () => 0.0, edit steps) fails NoVariance(_)
 
-  still = without_calls(usual, always_seven(1000, none, () => 0.0))
-  expect always_seven(1002, still, () => rng.normal()) fails NoVariance(_)
+  still = without_calls(usual, always_seven(1000, none, () => 0.0, edit steps))
+  expect always_seven(1002, still, () => rng.normal(), edit steps) fails NoVariance(_)
   draw = each(0.0, 0.1)
-  expect always_seven(1002, still, () => draw).steps == 40_080
+  expect always_seven(1002, still, () => draw, edit steps).steps == 40_080
 }
 
 fn rebuilt(report: Report) -> Report {
@@ -1065,27 +954,11 @@ test "with dates, it's level 0's steps that have to match, and a bad date comes 
   expect runtime.last_stop() is some(stop) and stop.message.contains("a different number of steps")
 }
 
-// The date wipes the state, so only there can paths be told apart.
-fn wiped(pilot_samples: PilotSamples, earlier: Report?, normal: fn() -> F64) -> Report {
-  estimate_with_dates(
-    start: 0.0,
-    duration: 1.0,
-    drift: (_, _) => 0.0,
-    noise: (_, _) => 1.0,
-    dates: [1.0],
-    action: (_, _, _) => 0.0,
-    outcome: x => x,
-    goal: Goal { ..usual, pilot_samples },
-    normal: normal,
-    earlier: earlier,
-  )
-}
-
 test "the states on a date are compared within each run too" {
   var rng = random.new(1)
-  first = wiped(2, none, () => 1.0)
+  first = chance_of_fifty(2, none, () => 1.0)
   draw = each(1.0, 2.0)
-  expect wiped(3, first, () => draw).steps == 120
-  expect wiped(4, first, () => rng.normal()) fails NoVariance { report }
-    and wiped(5, report, () => draw) fails NoVariance(_)
+  expect chance_of_fifty(3, first, () => draw).steps == 120
+  expect chance_of_fifty(4, first, () => rng.normal()) fails NoVariance { report }
+    and chance_of_fifty(5, report, () => draw) fails NoVariance(_)
 }

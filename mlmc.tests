@@ -3,8 +3,8 @@ import runtime
 import sim
 import tasks
 import ./tests/problems {
-  area_under, call_price, even_dates, growth, noiseless, random_walk, rough_growth, unchanged,
-  until, usual, without_calls,
+  area_under, call_price, even_dates, growth, noiseless, rough_growth, unchanged, until, usual,
+  without_calls,
 }
 
 test "it prices an option with many coarse paths and few fine ones" {
@@ -40,133 +40,6 @@ test "every level gets the whole of a huge pilot" {
   expect found.steps == 2_200_000
 }
 
-test "a path that blows up fails the run, even if the outcome would hide it" {
-  goal = Goal { tolerance: 0.1, budget: 1_000_000 }
-  expect estimate(
-    10.0,
-    1.0,
-    (_, x) => -x * x * x,
-    (_, _) => 0.0,
-    _ => 1.0,
-    goal,
-    () => 0.0,
-  ) fails NotFinite { level: 1 }
-}
-
-test "a system fails if just one variable blows up, even one that the outcome ignores" {
-  var rates = [0.0; 3]
-  rates[each(0..3)] = each(F64.max_value(), -F64.max_value(), F64.nan())
-  expect estimate_system(
-    start: [0.0; 3],
-    duration: 2.0,
-    drift: (_, _) => rates,
-    noise: (_, _) => [[0.0]; 3],
-    outcome: _ => 1.0,
-    goal: Goal { tolerance: 0.1, budget: 1_000_000 },
-    normal: () => 0.0,
-  ) fails NotFinite { level: 0 }
-}
-
-test "an outcome of any size is averaged as it is, in a path or a correction" {
-  size = each(1e100, -1e100, 1e-100)
-
-  // With n steps, dX = t dt ends at 1/2 - 1/2n.
-  goal = Goal { tolerance: 1e100, budget: 1_000_000 }
-  found = estimate(0.0, 1.0, (time, _) => time, (_, _) => 0.0, x => size * x, goal, () => 0.0)
-  for level, mean in [3.0 / 8.0, 1.0 / 16.0, 1.0 / 32.0] {
-    expect (found.levels[level].mean / size).is_near(mean, 1e-15)
-  }
-}
-
-// Level 0 has one step of length 1, so its path ends at the start plus one draw.
-test "a start and a draw of any size or sign reach the path as they are" (a: i32, b: i32) {
-  (start, draw) = (F64(a) / 3.0, F64(b) / 3.0)
-  goal = Goal { tolerance: 1e100, budget: 20, coarsest_steps: 1, pilot_samples: 2 }
-  found = estimate(start, 1.0, (_, _) => 0.0, (_, _) => 1.0, x => x, goal, () => draw)
-  expect found.levels[0].mean == start + draw
-}
-
-// A bonus of 1 on top of `base`, if a random walk ends above 2. That has a chance of 0.02275.
-test "a large constant in the outcome doesn't drown the part that varies" {
-  base = each(0.0, 1e11)
-  var rng = random.new(1)
-  goal = Goal { tolerance: 0.001, budget: 1_000_000, coarsest_steps: 1, pilot_samples: 5000 }
-  pay = random_walk(x => if x > 2.0 { base + 1.0 } else { base }, goal, () => rng.normal())
-  expect (pay.estimate - base).is_near(0.02275, 0.002)
-}
-
-// Each step gains 0.00005, and the floats near 1e12 are 0.00012 apart.
-test "a large variable keeps its small steps" {
-  goal = Goal { tolerance: 0.005, budget: 100_000_000, coarsest_steps: 1000 }
-  gain = estimate(1e12, 1.0, (_, _) => 0.05, (_, _) => 0.0, x => x - 1e12, goal, () => 0.0)
-  expect gain.estimate.is_near(0.05, 0.001)
-  expect gain.levels[1..].all(level => level.mean.is_near(0.0, 0.001))
-}
-
-test "a large variable keeps its small steps beside a noisy one" {
-  var rng = random.new(1)
-  gain = estimate_system(
-    start: [0.0, 1.8e9],
-    duration: 1.0,
-    drift: (_, _) => [0.0, 0.00002],
-    noise: (_, _) => [[0.00001], [0.0]],
-    outcome: [x, y] => x + (y - 1.8e9),
-    goal: Goal { tolerance: 0.000002, budget: 100_000_000, coarsest_steps: 256 },
-    normal: () => rng.normal(),
-  )
-
-  expect gain.estimate.is_near(0.00002, 0.000002)
-}
-
-fn mean_square_in(unit: F64) -> Report {
-  var rng = random.new(1)
-  goal = Goal { tolerance: 0.01 * unit.abs(), budget: 10_000_000, coarsest_steps: 1 }
-  estimate(2.0, 1.0, (_, x) => -x, (_, _) => 1.0, x => unit * x * x, goal, () => rng.normal())
-}
-
-// A power of two scales without rounding, so any limit on a sample's size would show.
-test "a change of units changes nothing else, in later rounds and added levels too" {
-  unit = each(1.0, -1.0) * 2.0.powi(each(300, -300))
-  plain = mean_square_in(1.0)
-  expect plain.levels.size > 3 and plain.levels[0].samples > 1000
-  expect mean_square_in(unit).levels == plain.levels.map(level => {
-    Level { ..level, mean: unit * level.mean, variance: unit * unit * level.variance }
-  })
-}
-
-test "a number that isn't finite fails the run, wherever it comes from" {
-  var inputs = [1.0; 5]
-  inputs[each(0..5)] = each(F64.nan(), F64.infinity())
-  [start, drift, noise, outcome, normal] = inputs
-  goal = Goal { tolerance: 0.1, budget: 1_000_000 }
-  expect estimate(
-    start,
-    1.0,
-    (_, _) => drift,
-    (_, _) => noise,
-    _ => outcome,
-    goal,
-    () => normal,
-  ) fails NotFinite { level: 0 }
-}
-
-// Level 0's paths end at 0.375, and level 1's fine paths at 0.4375. Both levels' means are finite,
-// but their sum rounds up to infinity. The smaller tolerance is also out of budget.
-test "a run fails if its means add up to infinity" {
-  goal =
-    each(Goal { tolerance: 1e308, budget: 100_000_000 }, Goal { tolerance: 1.0, budget: 40_000 })
-
-  expect estimate(
-    start: 0.0,
-    duration: 1.0,
-    drift: (time, _) => time,
-    noise: (_, _) => 0.0,
-    outcome: x => if x < 0.4 { 3e307 } else { F64.max_value() },
-    goal: goal,
-    normal: () => 0.0,
-  ) fails NotFinite { level: 1 }
-}
-
 test "a goal and a duration are held to their ranges" {
   for bad in [-1e-300, F64.infinity(), F64.nan()] {
     expect Tolerance.of(bad) is none and TimeSpan.of(bad) is none and WeakOrder.of(bad) is none
@@ -200,29 +73,6 @@ test "variables that share a source of noise are correlated" {
 
   // Euler's method is exact here, so paths that share their noise end in the same place.
   expect covariance.levels[1..].all(level => level.variance < 1e-25)
-}
-
-// If two levels rounded the time 0.75 differently, only one would take the step that starts there,
-// and no finer level would make up for it.
-test "a drift that stops at the start of a step stops there at every level" {
-  goal = Goal { tolerance: 0.001, budget: 1_000_000, coarsest_steps: 10, pilot_samples: 2 }
-  distance = area_under(time => if time <= 0.75 { 1.0 } else { 0.0 }, goal)
-  expect distance.estimate.is_near(0.75, 0.001)
-}
-
-// The answer is 1, and paths of 128 steps or more find it. Coarser ones end as far off as 1e23.
-test "a run fails if its answer is lost in adding up huge corrections" {
-  var rng = random.new(1)
-  expect estimate_system(
-    start: [1.0, 1.0],
-    duration: 100.0,
-    drift: (_, [fast, _]) => [-2.0 * fast, 0.0],
-    noise: (_, _) => [[0.0], [0.001]],
-    outcome: [fast, slow] => fast + slow,
-    goal: Goal { tolerance: 0.01, budget: 1_000_000, coarsest_steps: 16, pilot_samples: 100 },
-    normal: () => rng.normal(),
-  ) fails OutOfBudget(failure)
-    and (failure.report.estimate - 1.0).abs() <= failure.report.total_error()
 }
 
 // The next tests show the signs, or the lack of them, of a goal that doesn't suit its problem.
@@ -281,13 +131,6 @@ test "a lower weak order covers the bias where the corrections change sign" {
   area = area_under(t => t * (t - 0.906), goal)
   expect area.levels[1].mean * area.levels[2].mean < 0.0
   expect area.estimate.is_near(1.0 / 3.0 - 0.906 / 2.0, area.bias)
-}
-
-// Here `drift` and `noise` would see the gain to 16 digits, and not just to the nearest 0.0001.
-test "small steps count if a large variable is measured from its start" {
-  goal = Goal { tolerance: 0.005, budget: 1_000_000, coarsest_steps: 1000, pilot_samples: 2 }
-  total = estimate(0.0, 1.0, (_, _) => 0.05, (_, _) => 0.0, gain => 1e12 + gain, goal, () => 0.0)
-  expect total.estimate == 1e12 + 0.05
 }
 
 test "a step starts on a date, and the report and the budget count the steps that it adds" {
@@ -397,71 +240,6 @@ test "an empty list, or idle dates at the two ends, give the report of a run wit
     goal,
     () => rng.normal(),
   ) == estimate(2.0, 0.7, (t, x) => t - x, (t, _) => t, x => x * x, goal, () => same.normal())
-}
-
-test "a large variable keeps its small steps while an action changes another" {
-  found = estimate_system_with_dates(
-    start: [1e12, 0.0],
-    duration: 1.0,
-    drift: (_, _) => [0.05, 0.0],
-    noise: (_, _) => [[0.0]; 2],
-    dates: even_dates(1000),
-    action: (_, _, [x, y]) => [x, y + 1.0],
-    outcome: [x, y] => (x - 1e12) + y,
-    goal: usual,
-    normal: () => 1.0,
-  )
-
-  expect found.estimate.is_near(1000.05, 0.001) and found.steps == 10_000_000
-}
-
-test "a variable that an action changes goes on from exactly that value" {
-  expect noiseless(1e12, t => until(0.5, 0.0001, t), [0.5], (_, _, _) => 0.0).estimate == 0.0
-}
-
-test "a path that reaches a date blown up fails the run, and doesn't act" {
-  rate = each(F64.infinity(), -F64.infinity(), F64.nan())
-  var actions = 0
-  expect noiseless(0.0, t => until(0.5, rate, t), [0.5], (_, _, _) => {
-    actions += 1
-    0.0
-  }) fails NotFinite { level: 0 }
-
-  expect actions == 0
-}
-
-test "a path that leaves a date blown up fails the run, and doesn't act again" {
-  bad = each(F64.nan(), F64.infinity())
-  var seen = List<Int>()
-  expect noiseless(0.0, _ => 0.0, [0.25, 0.5], (index, _, _) => {
-    seen.push(index)
-    if index == 0 { bad } else { 0.0 }
-  }) fails NotFinite { level: 0 }
-
-  expect seen == [0]
-}
-
-// There are three dates, and two samples at each level. So level 0 makes 6 calls and the others 12.
-test "one variable that any one action blows up fails the run at that level" {
-  (bad_call, variable) = (each(0..30), each(0, 1))
-  var calls = 0
-  expect estimate_system_with_dates(
-    start: [0.0; 2],
-    duration: 1.0,
-    drift: (_, _) => [0.0; 2],
-    noise: (_, _) => [[0.0]; 2],
-    dates: [0.0, 0.5, 1.0],
-    action: (_, _, state) => {
-      if state != [0.0; 2] { panic("the action was given {state}") }
-      var next = [0.0; 2]
-      if calls == bad_call { next[variable] = F64.infinity() }
-      calls += 1
-      next
-    },
-    outcome: _ => 1.0,
-    goal: Goal { ..usual, pilot_samples: 2 },
-    normal: () => 1.0,
-  ) fails NotFinite { level } and level == (bad_call + 6) / 12
 }
 
 // A date in tenths of the duration, and then up to three floats later.

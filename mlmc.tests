@@ -1,7 +1,7 @@
 // A plain run: its answer, its budget and its goal. Each other subject has a file in tests/.
 
 import random
-import ./tests/problems { call_price }
+import ./tests/problems { call_price, growth }
 
 test "it prices an option with many coarse paths and few fine ones" {
   var steps = 0
@@ -26,6 +26,13 @@ test "the steps that are really taken fit the budget" (seed: u32, spare: u16) {
     and failure.report.steps == steps
 
   expect steps <= goal.budget
+}
+
+test "a run that's out of budget says how far it got" {
+  var calls = 0
+  expect growth(Goal { tolerance: 0.01, budget: 100_000 }, none, edit calls) fails OutOfBudget(
+    short
+  ) and "{short}" == "the budget ran out after 88000 steps, with an error of 0.03906163201158307"
 }
 
 // This is the pilot that it takes to see a chance of 0.00046 about 100 times.

@@ -1,8 +1,8 @@
 // Runs that start from an earlier report. no_variance.tests has the chains whose paths varied.
 
 import mlmc {
-  BadDate, BudgetTooSmall, Goal, NoVariance, OutOfBudget, Report, estimate,
-  estimate_system_with_dates,
+  BadDate, BudgetTooSmall, Goal, NoVariance, OutOfBudget, Report, Tolerance, estimate,
+  estimate_system, estimate_system_with_dates,
 }
 import random
 import runtime
@@ -20,6 +20,28 @@ test "a run that carries on takes only the steps that the earlier one didn't" {
   expect second.levels.map(level => level.samples) == [1000; 7]
   expect second.steps == 760_000 and second.estimate.is_near(2.712992, 1e-6) and calls == 672_000
   expect second == growth(goal, none, edit calls)
+}
+
+fn growth_beside_a_clock(tolerance: Tolerance, earlier: Report?) -> Report {
+  estimate_system<2, 0>(
+    start: [1.0, 0.0],
+    duration: 1.0,
+    drift: (_, [x, _]) => [x, 2.0],
+    noise: (_, _) => [[], []],
+    outcome: [x, y] => x + y,
+    goal: Goal { ..usual, tolerance },
+    normal: () => panic("normal was called"),
+    earlier: earlier,
+  )
+}
+
+test "a system with no source of noise runs and carries on without drawing a number" {
+  first = growth_beside_a_clock(0.1, none)
+  expect first.estimate.is_near(4.676990, 1e-6) and first.levels.size == 4 and first.steps == 88_000
+
+  second = growth_beside_a_clock(0.01, first)
+  expect second.estimate.is_near(4.712992, 1e-6)
+  expect second.levels.size == 7 and second.steps == 760_000
 }
 
 test "the budget includes the earlier steps, and a run that's out of it can be carried on in turn" {
@@ -73,6 +95,23 @@ test "a large earlier pilot doesn't add to the steps that a new goal takes" {
     and growth(goal, report, edit calls) == second
 }
 
+fn noisy_growth(goal: Goal, earlier: Report?, normal: fn() -> F64) -> Report {
+  estimate(1.0, 1.0, (_, x) => x, (_, x) => 0.3 * x, x => x, goal, normal, earlier)
+}
+
+test "one earlier level can need more samples while the others have some to spare" {
+  var rng = random.new(1)
+  rough = Goal { ..usual, tolerance: 0.1, pilot_samples: 20_000 }
+  first = noisy_growth(rough, none, () => rng.normal())
+  expect first.levels.size == 4 and first.steps == 1_760_000
+
+  fine = Goal { ..usual, tolerance: 0.005, pilot_samples: 10, weak_order: 0.5 }
+  second = noisy_growth(fine, first, () => rng.normal())
+  expect second.estimate == 2.721396901398496 and second.steps == 3_166_976
+  expect second.levels.map(level => level.samples)
+    == [92_192, 20_000, 20_000, 20_000, 940, 416, 185, 190, 166, 91, 32]
+}
+
 // Euler's method is exact here, so two outcomes in a row that agree are a pair's, and not level
 // 0's.
 test "a level's figures are those of its outcomes in both runs together" {
@@ -120,6 +159,18 @@ test "a table and its steps are enough to carry on from, but not to believe a va
   expect without_calls(goal, rebuilt(noisy)) == noisy
   expect without_calls(goal, rebuilt(rough_growth())) fails NoVariance { report }
     and report == Report { ..rough_growth(), are_paths_alike: false }
+}
+
+test "a report that's saved with are_paths_alike carries on as the whole one would" {
+  first = rough_growth()
+  saved = Report { ..rebuilt(first), are_paths_alike: first.are_paths_alike }
+  goal = Goal { ..usual, tolerance: 0.1 }
+  expect without_calls(goal, saved) == first
+
+  var calls = 0
+  second = growth(Goal { ..goal, weak_order: 0.5 }, saved, edit calls)
+  expect second.estimate.is_near(2.697345, 1e-6) and second.bias.is_near(0.066682, 1e-6)
+  expect second.levels.size == 5 and second.steps == 184_000 and calls == 96_000
 }
 
 test "a report that no run like this one could have made panics, whatever the budget" {

@@ -1,7 +1,7 @@
 // A number that's infinite or NaN fails the run with NotFinite, and nothing can hide it.
 
-import mlmc { Goal, NotFinite, estimate, estimate_system, estimate_system_with_dates }
-import ./problems { noiseless, until, usual }
+import mlmc { Goal, NotFinite, Report, estimate, estimate_system, estimate_system_with_dates }
+import ./problems { even_dates, noiseless, until, usual }
 
 test "a number that isn't finite fails the run, wherever it comes from" {
   var inputs = [1.0; 5]
@@ -89,6 +89,29 @@ test "one variable that any one action blows up fails the run at that level" {
     goal: Goal { ..usual, pilot_samples: 2 },
     normal: () => 1.0,
   ) fails NotFinite { level } and level == (bad_call + 6) / 12
+}
+
+// x falls from 10 to 8 and rises again. Each date lowers the second variable to x, if that's less.
+fn running_minimum(from: F64) -> Report {
+  estimate_system_with_dates(
+    start: [10.0, from],
+    duration: 1.0,
+    drift: (time, _) => [if time < 0.5 { -4.0 } else { 4.0 }, 0.0],
+    noise: (_, _) => [[0.0]; 2],
+    dates: even_dates(4),
+    action: (_, _, [x, least]) => [x, min(x, least)],
+    outcome: [_, least] => least,
+    goal: Goal { ..usual, tolerance: 0.1 },
+    normal: () => 1.0,
+  )
+}
+
+test "a running minimum can start at the largest float, but not at infinity" {
+  found = running_minimum(F64.max_value())
+  expect found.estimate == 8.0 and found.total_error() == 0.0 and found.steps == 40_000
+
+  message = "a sample at level 0 isn't finite, or is too large to square or to add to the estimate"
+  expect running_minimum(F64.infinity()) fails NotFinite(failure) and "{failure}" == message
 }
 
 // Level 0's paths end at 0.375, and level 1's fine paths at 0.4375. Both levels' means are finite,

@@ -1,7 +1,7 @@
 // The signs, or the lack of them, of a goal that doesn't suit its problem, and those of README.md's
 // remedies that one run can show. The scripts in test/ try the remedies that take many runs.
 
-import mlmc { Goal, OutOfBudget, estimate }
+import mlmc { Goal, OutOfBudget, Report, Steps, estimate }
 import random
 import ./problems { area_under, noiseless, unchanged, until, usual }
 
@@ -51,6 +51,20 @@ test "a jump is measured rightly if there's a date on it" {
   goal = Goal { ..usual, pilot_samples: 2 }
   distance = noiseless(0.0, time => until(stop, 1.0, time), [stop], unchanged, goal)
   expect distance.estimate.is_near(stop, 1e-12)
+}
+
+// A tank fills at a rate of 1 until it holds 0.24.
+fn tank_level(coarsest_steps: Steps) -> Report {
+  goal = Goal { ..usual, tolerance: 0.001, coarsest_steps }
+  estimate(0.0, 1.0, (_, x) => F64(Int(x < 0.24)), (_, _) => 0.0, x => x, goal, () => 0.0)
+}
+
+test "a jump at a set state can show nothing, and more steps find it" {
+  missed = tank_level(each(4, 16))
+  expect missed.estimate == 0.25 and missed.total_error() == 0.0
+
+  found = tank_level(64)
+  expect found.estimate == 0.240234375 and found.levels.size == 6 and found.steps == 6_016_000
 }
 
 test "a weak order that's too high shows as means that fall by less than half" {

@@ -51,12 +51,12 @@ const steepest_fall = 8.0.sqrt()
 // nothing. That noise is held to this fraction of the sampling error.
 const bias_noise = 1.0 / 3.0
 
-// What an earlier report's levels have beyond the goal's needs: the steps of all those samples, and
-// how many of them are at the finest level. The rules that scale with the work so far leave it out.
-data Surplus { steps: Int = 0, finest_samples: Int = 0 }
+// The counts that a rule goes by if it scales with the work so far. They leave out the spare
+// samples, which are those that an earlier report has beyond the goal's needs.
+data Work { steps: Int, finest_samples: Int }
 
 // `earlier` is the report that the run carried on from.
-pub fn next_move(report: Report, goal: Goal, earlier: Report? = none) -> Move {
+pub fn next_move(report: Report, goal: Goal, earlier: Report?) -> Move {
   require report.levels.size >= 1, 0 <= report.steps <= goal.budget
 
   claim (result is :finish)
@@ -79,23 +79,16 @@ pub fn next_move(report: Report, goal: Goal, earlier: Report? = none) -> Move {
   }
 
   share = goal.share()
-  steps_left = goal.budget - report.steps
   if report.sampling_error <= share and report.bias <= share { return :finish }
 
-  surplus = if earlier is some(given) { surplus_of(given, report, goal) } else { Surplus {} }
-
-  // Once only the bias is in doubt, the goal needs all of the finest level's samples to judge it.
-  spare = if report.sampling_error > share { surplus.finest_samples } else { 0 }
-
-  // The variances are only estimates, so a round does about as much as all those before it.
-  target = max(aim * share, report.sampling_error / 2.0.sqrt())
-  counts = extra_samples(report.levels, target, goal.weak_order, steps_left, spare)
+  work = work_so_far(report, goal, earlier)
+  counts = next_round(report, goal, work)
   can_sample = counts.any(count => count > 0)
 
   // A level can't be taken away again, so a bias that may be just noise is measured better first.
   is_bias_larger = least_bias(report, goal.weak_order) >= max(report.sampling_error, share)
   if report.bias > share and (is_bias_larger or not can_sample) {
-    count = first_samples(report, surplus, goal.pilot_samples, steps_left) else return :give_up
+    count = first_samples(report, goal, work) else return :give_up
     return :add_level(count)
   }
 
@@ -104,17 +97,40 @@ pub fn next_move(report: Report, goal: Goal, earlier: Report? = none) -> Move {
 
 // The goal needs each level's pilot, and the samples that bring the sampling error within its
 // share.
-fn surplus_of(earlier: Report, report: Report, goal: Goal) -> Surplus {
-  (needed, _) = samples_for_error(report.levels, aim * goal.share())
-  var surplus = Surplus {}
-  for i, level in earlier.levels {
-    kept = needed[i].ceil().to_int_clamped(goal.pilot_samples, Int.max_value())
-    spare = max(level.samples - kept, 0)
-    surplus.steps += spare * level.steps_per_sample
-    if i == report.levels.size - 1 { surplus.finest_samples = spare }
+fn work_so_far(report: Report, goal: Goal, earlier: Report?) -> Work {
+  require report.levels.size >= 1
+
+  finest = report.levels.size - 1
+  var work = Work { steps: report.steps, finest_samples: report.levels[finest].samples }
+  given = earlier else return work
+
+  (for_error, _) = samples_for_error(report.levels, aim * goal.share())
+  for i, level in given.levels {
+    needed = for_error[i].ceil().to_int_clamped(goal.pilot_samples, Int.max_value())
+    spare = max(level.samples - needed, 0)
+    work.steps -= spare * level.steps_per_sample
+    if i == finest { work.finest_samples -= spare }
   }
 
-  surplus
+  work
+}
+
+// Returns the samples that another round would add to each level.
+fn next_round(report: Report, goal: Goal, work: Work) -> List<Count> {
+  require report.levels.size >= 1, 0 <= report.steps <= goal.budget
+
+  // The variances are only estimates, so a round does about as much as all those before it.
+  target = max(aim * goal.share(), report.sampling_error / 2.0.sqrt())
+
+  // Once only the bias is in doubt, the goal needs all of the finest level's samples to judge it.
+  finest_samples = if report.sampling_error > goal.share() {
+    work.finest_samples
+  } else {
+    report.levels[report.levels.size - 1].samples
+  }
+
+  wanted = wanted_samples(report.levels, target, goal.weak_order, finest_samples)
+  extra_samples(report.levels, wanted, goal.budget - report.steps)
 }
 
 // The estimated bias, less two of the standard errors that the finest level gives it.
@@ -126,36 +142,22 @@ fn least_bias(report: Report, weak_order: WeakOrder) -> F64 {
 }
 
 // Returns the samples to start a finer level with, or none if there's no room for its pilot.
-fn first_samples(
-  report: Report,
-  surplus: Surplus,
-  pilot_samples: PilotSamples,
-  steps_left: Int,
-) -> Count? {
-  require report.levels.size >= 1
+fn first_samples(report: Report, goal: Goal, work: Work) -> Count? {
+  require report.levels.size >= 1, 0 <= report.steps <= goal.budget
 
-  finest = report.levels[report.levels.size - 1]
-  cost = 3 * finest.steps_per_path
-  room = steps_left / cost
-  if room < pilot_samples { return none }
+  cost = 3 * report.levels[report.levels.size - 1].steps_per_path
+  room = (goal.budget - report.steps) / cost
+  if room < goal.pilot_samples { return none }
 
-  least = least_samples(F64(report.steps - surplus.steps), report.levels.size + 1, cost)
-  previous = F64(finest.samples - surplus.finest_samples)
-  max(least, previous / steepest_fall).to_int_clamped(pilot_samples, room)
+  least = least_samples(F64(work.steps), report.levels.size + 1, cost)
+  max(least, F64(work.finest_samples) / steepest_fall).to_int_clamped(goal.pilot_samples, room)
 }
 
-// Returns the samples to add to each level to bring the sampling error down to `target`. If they
-// don't all fit in `steps_left`, they're cut in proportion.
-fn extra_samples(
-  levels: [Level],
-  target: F64,
-  weak_order: WeakOrder,
-  steps_left: Int,
-  spare: Int = 0,
-) -> List<Count> {
-  require steps_left >= 0
+// Returns the samples to add to each level to bring it up to `wanted`. If they don't all fit in
+// `steps_left`, they're cut in proportion.
+fn extra_samples(levels: [Level], wanted: [F64], steps_left: Int) -> List<Count> {
+  require wanted.size == levels.size, steps_left >= 0
 
-  wanted = wanted_samples(levels, target, weak_order, spare)
   missing = List.filled_by(levels.size, i => max(wanted[i].ceil() - F64(levels[i].samples), 0.0))
   var steps = 0.0
   for i, level in levels { steps += missing[i] * F64(level.steps_per_sample) }
@@ -167,12 +169,12 @@ fn extra_samples(
 }
 
 // Returns the samples for a sampling error of `target`, with enough at the finest level to judge
-// the bias by. `spare` of the samples that it has are surplus.
+// the bias by. `finest_samples` of those that it has count as its work so far.
 fn wanted_samples(
   levels: [Level],
   target: F64,
   weak_order: WeakOrder,
-  spare: Int = 0,
+  finest_samples: Int,
 ) -> List<F64> {
   var (wanted, total_steps) = samples_for_error(levels, target)
   finest = levels.last() else return wanted
@@ -180,7 +182,7 @@ fn wanted_samples(
   // At a low weak order this is costly, so a round may double the work but no more.
   spread = finest.variance.sqrt() / target
   for_bias = (spread / bias_noise / correction_per_bias(weak_order)).powi(2)
-  most = max(total_steps / F64(finest.steps_per_sample), 2.0 * F64(finest.samples - spare))
+  most = max(total_steps / F64(finest.steps_per_sample), 2.0 * F64(finest_samples))
   edit count = wanted[levels.size - 1]
   count = max(count, min(for_bias, most))
   wanted

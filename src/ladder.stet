@@ -1,6 +1,6 @@
 // The levels of a run, their samples, and the budget that pays for them.
 
-import ./ends { Arrivals, Ends, Trail }
+import ./likeness { Likeness, Trail }
 import ./moments { Moments }
 
 pub type Steps = Int where it >= 1
@@ -44,13 +44,12 @@ pub type Rung<n> {
   pub readonly grid: Grid,
   pub readonly cost: Steps,
   pub readonly moments: Moments,
-  pub readonly ends: Ends<n> = :unseen,
-  pub readonly arrivals: Arrivals<n>,
+  pub readonly likeness: Likeness<n>,
 }
   claim @grid.is_charged(@cost)
 
 fn Rung.new(grid: Grid, date_count: Size) -> Rung<n> {
-  Rung { grid, cost: grid.cost(), moments: Moments.new(), arrivals: Arrivals.new(date_count) }
+  Rung { grid, cost: grid.cost(), moments: Moments.new(), likeness: Likeness.new(date_count) }
 }
 
 pub type Ladder<n> {
@@ -90,33 +89,29 @@ pub fn Ladder.new(coarsest_steps: Steps, budget: Int, date_count: Size = 0) -> L
   Ladder {
     budget,
     rungs: [Rung.new(:single(coarsest_steps), date_count)],
-    trail: Trail { states: List.filled(date_count, [0.0; n]) },
+    trail: Trail.new(date_count),
   }
 }
 
 pub fn Ladder.steps_left(self) -> Int { @budget - @steps }
 
-// Returns true if, at some level, two samples' paths ended or reached a date in different states.
+// Returns false if, at some level, two samples' paths ended or reached a date in different states.
 // Samples that were restored don't count.
-pub fn Ladder.have_paths_varied(self) -> Bool {
-  @rungs.any(rung => rung.ends is :varied or rung.arrivals.have_varied())
-}
+pub fn Ladder.are_paths_alike(self) -> Bool { @rungs.all(rung => rung.likeness.are_paths_alike) }
 
-// Each sample that a call has drawn so far is in its level's record of where the paths went.
-pub spec fn Ladder.has_noted_the_ends(self) -> Bool {
+// The path of each sample that a call has drawn so far has gone into its level's likeness.
+pub spec fn Ladder.has_noted_every_path(self) -> Bool {
   every draw_sample<n>(grid, reached, _) returned sample { @allows(grid, reached, sample.end) }
 }
 
 // Says that a sample of this grid may have had this trail and this end.
 pub spec fn Ladder.allows(self, grid: Grid, trail: Trail<n>, end: [F64; n]) -> Bool {
-  any rung in @rungs {
-    rung.grid == grid and rung.ends.allows(end) and rung.arrivals.allows(trail)
-  }
+  any rung in @rungs { rung.grid == grid and rung.likeness.allows(trail, end) }
 }
 
-// A ladder whose paths haven't varied allows only one path for each grid.
+// A ladder whose paths are alike allows only one path for each grid.
 pub proof fn one_path_for_each_grid<n>(ladder: Ladder<n>) {
-  require not ladder.have_paths_varied()
+  require ladder.are_paths_alike()
 
   claim every grid: Grid, trail: Trail<n>, end: [F64; n], other_trail: Trail<n>, other_end: [F64; n] {
     if ladder.allows(grid, trail, end) and ladder.allows(grid, other_trail, other_end) {
@@ -128,9 +123,7 @@ pub proof fn one_path_for_each_grid<n>(ladder: Ladder<n>) {
 // No level has forgotten where its earlier paths went.
 pub spec fn Ladder.remembers(self, earlier: Ladder<n>) -> Bool {
   @rungs.size == earlier.rungs.size and every i, rung in earlier.rungs {
-    @rungs[i].grid == rung.grid
-      and @rungs[i].ends.follows(rung.ends)
-      and @rungs[i].arrivals.follows(rung.arrivals)
+    @rungs[i].grid == rung.grid and @rungs[i].likeness.follows(rung.likeness)
   }
 }
 
@@ -188,11 +181,10 @@ pub fn Ladder.sample(
   claim identical(@rungs, (old @rungs).with_item_at(level, Rung {
     ..rung,
     moments: @rungs[level].moments,
-    ends: @rungs[level].ends,
-    arrivals: @rungs[level].arrivals,
+    likeness: @rungs[level].likeness,
   }))
 
-  claim if succeeds { @has_noted_the_ends() and @remembers(old self) }
+  claim if succeeds { @has_noted_every_path() and @remembers(old self) }
 
   // It fails for any sample that isn't finite, and only if the average can't be kept.
   claim if succeeds {
@@ -233,40 +225,36 @@ simd fn Rung.add_samples(
   }
 
   claim if result {
-    @ends.follows(rung.ends)
-      and @arrivals.follows(rung.arrivals)
-      and every draw_sample<n>(grid, reached, _) returned sample {
-        grid == rung.grid and @ends.allows(sample.end) and @arrivals.allows(reached)
-      }
+    @likeness.follows(rung.likeness) and every draw_sample<n>(grid, reached, _) returned sample {
+      grid == rung.grid and @likeness.allows(reached, sample.end)
+    }
   }
 
   claim before Moments.add(_, value) {
     last draw_sample<n> returned sample and identical(sample.value, value)
   }
 
-  var moments = @moments, ends = @ends
+  var moments = @moments
   for _ in 0..count {
     invariant identical(moments, rung.moments.plus_all(drawn<n>()))
 
     // The level forgets no earlier path.
-    invariant ends.follows(rung.ends) and @arrivals.follows(rung.arrivals)
+    invariant @likeness.follows(rung.likeness)
 
     // It has noted each new one.
     invariant every draw_sample<n>(grid, reached, _) returned sample {
-      grid == rung.grid and ends.allows(sample.end) and @arrivals.allows(reached)
+      grid == rung.grid and @likeness.allows(reached, sample.end)
     }
 
     spec earlier = drawn<n>()
     sample = draw_sample(@grid, edit trail, simulate)
     moments.add(sample.value)
-    ends = ends.plus(sample.end)
-    @arrivals.add(trail)
+    @likeness.add(trail, sample.end)
     prove identical(drawn<n>()[..earlier.size], earlier)
     if not moments.is_finite() { return false }
   }
 
   @moments = moments
-  @ends = ends
   true
 }
 

@@ -35,8 +35,11 @@ test "each level remembers where its own paths ended, from one round to the next
     ladder.sample(level, 2, (_, edit _) => Sample { value: 0.0, end: [end] })
   }
 
-  ladder.sample(1, 2, (_, edit _) => Sample { value: 0.0, end: [3.0] })
-  expect ladder.rungs[0].ends == :all_at([3.0]) and ladder.rungs[1].ends == :varied
+  for level in 0..2 {
+    ladder.sample(level, 2, (_, edit _) => Sample { value: 0.0, end: [3.0] })
+  }
+
+  expect ladder.rungs.map(rung => rung.likeness.are_paths_alike) == [true, false]
 }
 
 // Each level gets a sample for each of its ends.
@@ -53,9 +56,9 @@ fn ladder_ending_at(ends: [List<F64>]) -> Ladder<1> {
 }
 
 test "paths have only varied if two of the same level differ" {
-  expect not ladder_ending_at([[], []]).have_paths_varied()
-  expect not ladder_ending_at([[0.0, -0.0], [], [5.0]]).have_paths_varied()
-  expect ladder_ending_at([[], [], [5.0, 6.0]]).have_paths_varied()
+  expect ladder_ending_at([[], []]).are_paths_alike()
+  expect ladder_ending_at([[0.0, -0.0], [], [5.0]]).are_paths_alike()
+  expect not ladder_ending_at([[], [], [5.0, 6.0]]).are_paths_alike()
 }
 
 type Action = add_level | sample(u8, u8)

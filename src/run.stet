@@ -1,7 +1,7 @@
 // Takes a run from its pilot samples, or from an earlier report, to its own report.
 
-import ./ends { Trail }
 import ./ladder { Grid, Ladder, NotFinite, Rung, Sample, draw_sample, one_path_for_each_grid }
+import ./likeness { Trail }
 import ./plan { Count, Goal, next_move }
 import ./report { Level, Report, is_possible, ladder_from, overflowing_level, summarize }
 
@@ -112,7 +112,7 @@ pub fn to_goal<n>(
     invariant samples_in(earlier) + draw_sample.calls.size == ladder.samples()
     invariant if earlier is some(given) { holds_levels_of(ladder, given) }
     invariant every rung in ladder.rungs { rung.moments.count >= goal.pilot_samples }
-    invariant ladder.has_noted_the_ends()
+    invariant ladder.has_noted_every_path()
     decreases ladder.steps_left()
 
     var report = summarize(ladder, goal.weak_order)
@@ -122,7 +122,7 @@ pub fn to_goal<n>(
       :sample(counts) => sample_levels(edit ladder, counts, simulate)
       :add_level(count) => {
         ladder.add_level()
-        prove ladder.has_noted_the_ends()
+        prove ladder.has_noted_every_path()
         prove count <= ladder.steps_left() / ladder.rungs[ladder.rungs.size - 1].cost
         ladder.sample(ladder.rungs.size - 1, count, simulate)
         prove ladder.rungs[ladder.rungs.size - 1].moments.count == count
@@ -163,7 +163,7 @@ inline fn pilot<n>(
   claim if succeeds {
     result.budget == goal.budget
       and draw_sample.calls.size == result.samples()
-      and result.has_noted_the_ends()
+      and result.has_noted_every_path()
   }
 
   claim if succeeds {
@@ -205,7 +205,7 @@ fn carry_on<n>(
     result.budget == goal.budget
       and samples_in(earlier) + draw_sample.calls.size == result.samples()
       and holds_levels_of(result, earlier)
-      and result.has_noted_the_ends()
+      and result.has_noted_every_path()
   }
 
   claim if succeeds {
@@ -252,7 +252,7 @@ proof fn a_short_level_leaves_room<n>(rungs: [Rung<n>], levels: [Level], pilot_s
 
 // If the earlier paths varied, or may have, then so have the run's, whatever the new ones did.
 fn are_paths_alike<n>(ladder: Ladder<n>, earlier: Report?) -> Bool {
-  (earlier?.are_paths_alike else true) and not ladder.have_paths_varied()
+  (earlier?.are_paths_alike else true) and ladder.are_paths_alike()
 }
 
 // Adds so many samples to each level, or as many as the budget has room for.
@@ -268,7 +268,7 @@ fn sample_levels<n>(
   claim ladder.budget == was.budget
   claim if succeeds { ladder.samples() == was.samples() + draw_sample.calls.size }
   claim if succeeds { ladder.steps > was.steps or buys_nothing(was, counts) }
-  claim if succeeds { ladder.has_noted_the_ends() and ladder.remembers(was) }
+  claim if succeeds { ladder.has_noted_every_path() and ladder.remembers(was) }
 
   // A level only gets fewer samples than were asked for if the budget won't pay for another.
   claim ladder.rungs.size == was.rungs.size

@@ -95,8 +95,8 @@ pub fn Ladder.new(coarsest_steps: Steps, budget: Int, date_count: Size = 0) -> L
 
 pub fn Ladder.steps_left(self) -> Int { @budget - @steps }
 
-// Returns false if, at some level, two samples' paths ended or reached a date in different states.
-// Samples that were restored don't count.
+// Returns false if, at some level, two samples' paths ended or reached a date in different states,
+// or the restored samples' paths weren't known to be alike.
 pub fn Ladder.are_paths_alike(self) -> Bool { @rungs.all(rung => rung.likeness.are_paths_alike) }
 
 // The path of each sample that a call has drawn so far has gone into its level's likeness.
@@ -141,18 +141,26 @@ pub fn Ladder.add_level(edit self) {
 }
 
 // Gives an empty level the samples of an earlier run, and charges the budget for them.
-pub fn Ladder.restore(edit self, level: Int, moments: Moments) {
+pub fn Ladder.restore(edit self, level: Int, moments: Moments, were_alike: Bool) {
   require 0 <= level < @rungs.size, @rungs[level].moments.count == 0
   require moments.count * @rungs[level].cost <= @steps_left()
 
   spec rung = old @rungs[level]
 
-  claim identical(@rungs, (old @rungs).with_item_at(level, Rung { ..rung, moments }))
+  claim identical(@rungs, (old @rungs).with_item_at(level, Rung {
+    ..rung,
+    moments,
+    likeness: @rungs[level].likeness,
+  }))
+
+  claim @rungs[level].likeness.are_paths_alike == (rung.likeness.are_paths_alike and were_alike)
+  claim @rungs[level].likeness.follows(rung.likeness)
   claim @budget == old @budget and @steps == old @steps + moments.count * rung.cost
   claim @samples() == (old self).samples() + moments.count
 
   @steps += moments.count * @rungs[level].cost
   @rungs[level].moments = moments
+  @rungs[level].likeness.add_earlier(were_alike)
 }
 
 // Adds `wanted` samples to a level, or as many as the budget has room for.

@@ -38,6 +38,11 @@ pub fn Likeness.add(edit self, trail: Trail<n>, end: [F64; n]) {
   if end != @first_end or trail != @first_trail { @are_paths_alike = false }
 }
 
+// Takes in paths that were only compared with each other, and aren't to be with any that are added.
+pub fn Likeness.add_earlier(edit self, were_alike: Bool) {
+  if not were_alike { @are_paths_alike = false }
+}
+
 // Says that one of the paths may have had this trail and this end.
 pub spec fn Likeness.allows(self, trail: Trail<n>, end: [F64; n]) -> Bool {
   if @are_paths_alike { @has_first and trail == @first_trail and end == @first_end }

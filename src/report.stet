@@ -35,7 +35,7 @@ pub data Report {
 pub fn summarize<n>(ladder: Ladder<n>, weak_order: WeakOrder) -> Report {
   require ladder.rungs.size >= 3
 
-  claim result.steps == ladder.steps
+  claim result.steps == ladder.steps and result.are_paths_alike == ladder.are_paths_alike()
   claim result.steps == result.levels.sum(level => level.samples * level.steps_per_sample)
 
   // The table shows each level's own average, and the estimate leaves none out.
@@ -58,6 +58,7 @@ pub fn summarize<n>(ladder: Ladder<n>, weak_order: WeakOrder) -> Report {
     bias: finest_bias(levels, weak_order) + rounding_bias(levels),
     steps: ladder.steps,
     levels,
+    are_paths_alike: ladder.are_paths_alike(),
   }
 }
 
@@ -69,6 +70,7 @@ pub fn ladder_from<n>(report: Report, budget: Int, date_count: Size) -> Ladder<n
   claim result.samples() == report.levels.sum(level => level.samples)
   claim result.rungs.size == report.levels.size
   claim every i, level in report.levels { is_restored(result.rungs[i], level) }
+  claim if result.are_paths_alike() { report.are_paths_alike }
 
   var ladder = Ladder<n>.new(report.levels[0].steps_per_path, budget, date_count)
   for index, level in report.levels {
@@ -77,9 +79,11 @@ pub fn ladder_from<n>(report: Report, budget: Int, date_count: Size) -> Ladder<n
     invariant ladder.samples() == report.levels[..index].sum(row => row.samples)
     invariant ladder.rungs[0].grid == :single(report.levels[0].steps_per_path)
     invariant every i in 0..index { is_restored(ladder.rungs[i], report.levels[i]) }
+    invariant if index > 0 and ladder.rungs[0].likeness.are_paths_alike { report.are_paths_alike }
 
     if index > 0 { ladder.add_level() }
-    ladder.restore(index, Moments.restored(level.samples, level.mean, level.variance))
+    moments = Moments.restored(level.samples, level.mean, level.variance)
+    ladder.restore(index, moments, report.are_paths_alike)
   }
 
   ladder

@@ -74,15 +74,16 @@ test "a report prints as its figures and a table" {
 }
 
 test "whether the paths were alike isn't printed" {
-  bare = summarize(ladder_of([[9.0, 9.0], [0.0, 0.0], [0.0, 0.0]]), 1.0)
-  alike = Report { ..bare, are_paths_alike: true }
-  expect not bare.are_paths_alike and "{alike}" == "{bare}"
+  alike = summarize(ladder_of([[9.0, 9.0], [0.0, 0.0], [0.0, 0.0]]), 1.0)
+  varied = Report { ..alike, are_paths_alike: false }
+  expect alike.are_paths_alike and "{alike}" == "{varied}"
 }
 
 type Rows = List<[i16; 2]> where 3 <= it.size <= 30
 
 test "a ladder that's made from a report gives that report again" (rows: Rows) {
-  report = summarize(ladder_of(rows.map([a, b] => [F64(a) / 3.0, F64(b) / 7.0])), 1.0)
+  var report = summarize(ladder_of(rows.map([a, b] => [F64(a) / 3.0, F64(b) / 7.0])), 1.0)
+  report.are_paths_alike = each(true, false)
   ladder = ladder_from<1>(report, report.steps + 5, 0)
   expect summarize(ladder, 1.0) == report and ladder.steps_left() == 5
 }

@@ -60,15 +60,13 @@ pub fn to_goal<n>(
     not is_within(report, goal.tolerance) and is_sound(report, goal, earlier)
   }
 
-  // A run whose samples all agreed only succeeds if its paths did too.
-  claim if succeeds and has_no_variance(result) { paths_were_alike<n>() }
   claim if fails NoVariance { report } {
     has_no_variance(report)
       and is_within(report, goal.tolerance)
       and is_sound(report, goal, earlier)
   }
 
-  // So that holds over a chain of runs too.
+  // A run whose samples all agreed only succeeds if its paths did too, in every run of its chain.
   claim if succeeds and has_no_variance(result) { result.are_paths_alike }
   claim if succeeds { remembers_variation<n>(result, earlier) }
   claim if fails OutOfBudget { report } { remembers_variation<n>(report, earlier) }
@@ -86,22 +84,11 @@ pub fn to_goal<n>(
       or summarize(ladder, goal.weak_order).bias > goal.tolerance / 2.0.sqrt()
   }
 
-  // However it ends, its figures are the latest summary's, at the goal's weak order.
+  // However it ends, its report is the latest summary, at the goal's weak order.
   claim before summarize<n>(_, order) { identical(order, goal.weak_order) }
-  claim if succeeds {
-    last summarize<n> returned found
-      and identical(result, Report { ..found, are_paths_alike: result.are_paths_alike })
-  }
-
-  claim if fails OutOfBudget { report } {
-    last summarize<n> returned found
-      and identical(report, Report { ..found, are_paths_alike: report.are_paths_alike })
-  }
-
-  claim if fails NoVariance { report } {
-    last summarize<n> returned found
-      and identical(report, Report { ..found, are_paths_alike: report.are_paths_alike })
-  }
+  claim if succeeds { is_latest_summary<n>(result) }
+  claim if fails OutOfBudget { report } { is_latest_summary<n>(report) }
+  claim if fails NoVariance { report } { is_latest_summary<n>(report) }
 
   var ladder = match earlier {
     some(report) => carry_on(report, goal, date_count, simulate)
@@ -113,11 +100,13 @@ pub fn to_goal<n>(
     invariant if earlier is some(given) { holds_levels_of(ladder, given) }
     invariant every rung in ladder.rungs { rung.moments.count >= goal.pilot_samples }
     invariant ladder.has_noted_every_path()
+    invariant if earlier is some(given) and ladder.are_paths_alike() { given.are_paths_alike }
     decreases ladder.steps_left()
 
-    var report = summarize(ladder, goal.weak_order)
+    report = summarize(ladder, goal.weak_order)
     if overflowing_level(report.levels) is some(level) { fail NotFinite { level } }
     prove is_sound(report, goal, earlier)
+    prove if report.are_paths_alike { paths_were_alike<n>() } by { one_path_for_each_grid(ladder) }
     match next_move(report, goal, earlier) {
       :sample(counts) => sample_levels(edit ladder, counts, simulate)
       :add_level(count) => {
@@ -129,22 +118,10 @@ pub fn to_goal<n>(
       }
       :finish => {
         is_flat = report.levels.all(level => level.variance == 0.0)
-        report.are_paths_alike = are_paths_alike(ladder, earlier)
-        prove if report.are_paths_alike { paths_were_alike<n>() } by {
-          one_path_for_each_grid(ladder)
-        }
-
         if is_flat and not report.are_paths_alike { fail NoVariance { report } }
         return report
       }
-      :give_up => {
-        report.are_paths_alike = are_paths_alike(ladder, earlier)
-        prove if report.are_paths_alike { paths_were_alike<n>() } by {
-          one_path_for_each_grid(ladder)
-        }
-
-        fail OutOfBudget { report }
-      }
+      :give_up => fail OutOfBudget { report }
     }
 
     // Every round spends some of the budget, which is why a run ends.
@@ -212,6 +189,8 @@ fn carry_on<n>(
     every rung in result.rungs { rung.moments.count >= goal.pilot_samples }
   }
 
+  claim if succeeds and result.are_paths_alike() { earlier.are_paths_alike }
+
   if not earlier.has_possible_table() { panic("no run could have made the earlier report's table") }
   if earlier.levels[0].steps_per_path != goal.coarsest_steps {
     panic("the earlier report's level 0 has a different number of steps than this run's")
@@ -250,11 +229,6 @@ proof fn a_short_level_leaves_room<n>(rungs: [Rung<n>], levels: [Level], pilot_s
   }
 }
 
-// If the earlier paths varied, or may have, then so have the run's, whatever the new ones did.
-fn are_paths_alike<n>(ladder: Ladder<n>, earlier: Report?) -> Bool {
-  (earlier?.are_paths_alike else true) and ladder.are_paths_alike()
-}
-
 // Adds so many samples to each level, or as many as the budget has room for.
 fn sample_levels<n>(
   edit ladder: Ladder<n>,
@@ -291,6 +265,10 @@ spec fn buys_nothing<n>(ladder: Ladder<n>, counts: [Count]) -> Bool {
   every i, count in counts {
     count == 0 or ladder.rungs[i].cost > ladder.budget - ladder.steps
   }
+}
+
+spec fn is_latest_summary<n>(report: Report) -> Bool {
+  last summarize<n> returned found and identical(report, found)
 }
 
 pub spec fn is_within(report: Report, tolerance: F64) -> Bool {

@@ -275,7 +275,9 @@ internal fn draw_sample<n>(
   simulate(grid, edit trail)
 }
 
-// A claim can't make a call that edits its argument, so this makes it.
+// The claims about a run go by what `draw_sample` returns, and those about a sample by what
+// `simulate` does. This shows that they're the same sample and the same trail. It's only here to be
+// proved, and would be a lemma if a lemma could make a call that edits its argument.
 pub fn draw_sample_changes_nothing<n>(
   grid: Grid,
   edit trail: Trail<n>,

@@ -2,15 +2,21 @@
 //
 // The equation is Itô's dX = drift(t, X) dt + noise(t, X) dW, and X is `start` at t = 0. What's
 // estimated is the mean of outcome(X) at t = `duration`.
+//
+// The four functions open with the same claims about how a run ends, which src/endings.stet spells
+// out.
 
 pub module
 
-import ./src/calendar as calendars { Calendar, are_in_order, is_first_bad_date }
+import ./src/calendar { Calendar, are_in_order, is_first_bad_date }
+import ./src/endings {
+  hands_on_no_variance, hands_on_out_of_budget, hands_on_success, is_underfunded,
+}
 import ./src/ladder
 import ./src/paths { draws }
 import ./src/plan
 import ./src/report
-import ./src/run { has_no_variance, is_sound, is_underfunded, is_within, paths_were_alike }
+import ./src/run
 import ./src/samples { is_dated_sample, is_sample }
 
 pub type Goal = plan.Goal
@@ -22,7 +28,7 @@ pub type WeakOrder = report.WeakOrder
 pub type Report = report.Report
 pub type Level = report.Level
 
-pub type BadDate = calendars.BadDate
+pub type BadDate = calendar.BadDate
 pub type BudgetTooSmall = run.BudgetTooSmall
 pub type OutOfBudget = run.OutOfBudget
 pub type NoVariance = run.NoVariance
@@ -47,45 +53,19 @@ pub fn estimate(
   normal: fn() -> F64,
   earlier: Report? = none,
 ) -> Report fails BudgetTooSmall | OutOfBudget | NoVariance | NotFinite {
-  claim if succeeds {
-    is_within(result, goal.tolerance) and is_sound(result, goal, earlier)
-  }
-
-  claim if fails OutOfBudget(failure) {
-    not is_within(failure.report, goal.tolerance) and is_sound(failure.report, goal, earlier)
-  }
-
-  claim if succeeds and has_no_variance(result) { paths_were_alike<1>() }
-  claim if fails NoVariance { report } {
-    has_no_variance(report)
-      and is_within(report, goal.tolerance)
-      and is_sound(report, goal, earlier)
-  }
-
-  claim (fails BudgetTooSmall) == is_underfunded(goal, goal.coarsest_steps, earlier)
+  claim if succeeds { hands_on_success<1>(result, goal, earlier) }
+  claim if fails OutOfBudget(failure) { hands_on_out_of_budget<1>(failure, goal, earlier) }
+  claim if fails NoVariance(failure) { hands_on_no_variance(failure, goal, earlier) }
   claim terminates
 
-  // It makes one run of a system of one variable, and returns that run's report as it is.
+  claim (fails BudgetTooSmall) == is_underfunded(goal, goal.coarsest_steps, earlier)
+
+  // It makes one run of a system of one variable.
   claim before estimate_system(duration: span, goal: given, earlier: past) {
     identical(span, duration) and identical(given, goal) and identical(past, earlier)
   }
 
   claim estimate_system.calls.size == 1
-  claim if succeeds {
-    last estimate_system returned found and identical(result, found)
-  }
-
-  claim if fails OutOfBudget(failure) {
-    every estimate_system failed problem {
-      problem is OutOfBudget(found) and identical(failure, found)
-    }
-  }
-
-  claim if fails NoVariance(failure) {
-    every estimate_system failed problem {
-      problem is NoVariance(found) and identical(failure, found)
-    }
-  }
 
   estimate_system<1, 1>(
     [start],
@@ -123,46 +103,31 @@ pub fn estimate_system<n, m>(
   normal: fn() -> F64,
   earlier: Report? = none,
 ) -> Report fails BudgetTooSmall | OutOfBudget | NoVariance | NotFinite {
-  claim if succeeds {
-    is_within(result, goal.tolerance) and is_sound(result, goal, earlier)
-  }
-
-  claim if fails OutOfBudget(failure) {
-    not is_within(failure.report, goal.tolerance) and is_sound(failure.report, goal, earlier)
-  }
-
-  claim if succeeds and has_no_variance(result) { paths_were_alike<n>() }
-  claim if fails NoVariance { report } {
-    has_no_variance(report)
-      and is_within(report, goal.tolerance)
-      and is_sound(report, goal, earlier)
-  }
-
-  claim (fails BudgetTooSmall) == is_underfunded(goal, goal.coarsest_steps, earlier)
+  claim if succeeds { hands_on_success<n>(result, goal, earlier) }
+  claim if fails OutOfBudget(failure) { hands_on_out_of_budget<n>(failure, goal, earlier) }
+  claim if fails NoVariance(failure) { hands_on_no_variance(failure, goal, earlier) }
   claim terminates
 
-  // It makes one run toward the caller's goal, and returns that run's report as it is.
+  claim (fails BudgetTooSmall) == is_underfunded(goal, goal.coarsest_steps, earlier)
+
+  // It makes one run toward the caller's goal.
   claim run.to_goal.calls.size == 1
   claim before run.to_goal(given, _, _, past) {
     identical(given, goal) and identical(past, earlier)
   }
 
-  claim if succeeds { last run.to_goal returned found and identical(result, found) }
-  claim if fails OutOfBudget(failure) {
-    every run.to_goal failed problem { problem is OutOfBudget(found) and identical(failure, found) }
-  }
+  run.to_goal<n>(
+    goal,
+    date_count: 0,  // With no dates, a sample has no trail of states to fill in.
+    simulate: (grid, edit _) => {
+      // Each sample is of the caller's equation, on the grid that the run asked and paid for.
+      claim grid.is_charged(paths.step.calls.size)
+      claim is_sample(result, grid, draws(), start, duration, drift, noise, outcome)
 
-  claim if fails NoVariance(failure) {
-    every run.to_goal failed problem { problem is NoVariance(found) and identical(failure, found) }
-  }
-
-  run.to_goal<n>(goal, 0, (grid, edit _) => {
-    // Each sample is of the caller's equation, on the grid that the run asked and paid for.
-    claim grid.is_charged(paths.step.calls.size)
-    claim is_sample(result, grid, draws(), start, duration, drift, noise, outcome)
-
-    samples.simulate(grid, start, duration, drift, noise, outcome, normal)
-  }, earlier)
+      samples.simulate(grid, start, duration, drift, noise, outcome, normal)
+    },
+    earlier: earlier,
+  )
 }
 
 // Like `estimate`, but each path stops on `dates`, which have to rise from 0 to `duration` at most.
@@ -180,20 +145,10 @@ pub fn estimate_with_dates(
   normal: fn() -> F64,
   earlier: Report? = none,
 ) -> Report fails BadDate | BudgetTooSmall | OutOfBudget | NoVariance | NotFinite {
-  claim if succeeds {
-    is_within(result, goal.tolerance) and is_sound(result, goal, earlier)
-  }
-
-  claim if fails OutOfBudget(failure) {
-    not is_within(failure.report, goal.tolerance) and is_sound(failure.report, goal, earlier)
-  }
-
-  claim if succeeds and has_no_variance(result) { paths_were_alike<1>() }
-  claim if fails NoVariance { report } {
-    has_no_variance(report)
-      and is_within(report, goal.tolerance)
-      and is_sound(report, goal, earlier)
-  }
+  claim if succeeds { hands_on_success<1>(result, goal, earlier) }
+  claim if fails OutOfBudget(failure) { hands_on_out_of_budget<1>(failure, goal, earlier) }
+  claim if fails NoVariance(failure) { hands_on_no_variance(failure, goal, earlier) }
+  claim terminates
 
   claim (fails BadDate) == not are_in_order(dates, duration)
   claim if fails BadDate { index } {
@@ -204,9 +159,7 @@ pub fn estimate_with_dates(
     (fails BudgetTooSmall) == is_underfunded(goal, made.steps, earlier)
   }
 
-  claim terminates
-
-  // It makes one run of a system of one variable, and returns that run's report as it is.
+  // It makes one run of a system of one variable.
   claim before estimate_system_with_dates(duration: span, dates: days, goal: given, earlier: past) {
     identical(span, duration)
       and identical(days, dates)
@@ -215,21 +168,6 @@ pub fn estimate_with_dates(
   }
 
   claim estimate_system_with_dates.calls.size == 1
-  claim if succeeds {
-    last estimate_system_with_dates returned found and identical(result, found)
-  }
-
-  claim if fails OutOfBudget(failure) {
-    every estimate_system_with_dates failed problem {
-      problem is OutOfBudget(found) and identical(failure, found)
-    }
-  }
-
-  claim if fails NoVariance(failure) {
-    every estimate_system_with_dates failed problem {
-      problem is NoVariance(found) and identical(failure, found)
-    }
-  }
 
   estimate_system_with_dates<1, 1>(
     [start],
@@ -274,20 +212,10 @@ pub fn estimate_system_with_dates<n, m>(
   normal: fn() -> F64,
   earlier: Report? = none,
 ) -> Report fails BadDate | BudgetTooSmall | OutOfBudget | NoVariance | NotFinite {
-  claim if succeeds {
-    is_within(result, goal.tolerance) and is_sound(result, goal, earlier)
-  }
-
-  claim if fails OutOfBudget(failure) {
-    not is_within(failure.report, goal.tolerance) and is_sound(failure.report, goal, earlier)
-  }
-
-  claim if succeeds and has_no_variance(result) { paths_were_alike<n>() }
-  claim if fails NoVariance { report } {
-    has_no_variance(report)
-      and is_within(report, goal.tolerance)
-      and is_sound(report, goal, earlier)
-  }
+  claim if succeeds { hands_on_success<n>(result, goal, earlier) }
+  claim if fails OutOfBudget(failure) { hands_on_out_of_budget<n>(failure, goal, earlier) }
+  claim if fails NoVariance(failure) { hands_on_no_variance(failure, goal, earlier) }
+  claim terminates
 
   claim (fails BadDate) == not are_in_order(dates, duration)
   claim if fails BadDate { index } {
@@ -298,28 +226,16 @@ pub fn estimate_system_with_dates<n, m>(
     (fails BudgetTooSmall) == is_underfunded(goal, made.steps, earlier)
   }
 
-  claim terminates
-
   claim before Calendar.new(span, days, steps) {
     identical(span, duration) and identical(days, dates) and steps == goal.coarsest_steps
   }
 
-  // It makes one run toward the caller's goal, from the calendar's steps, and returns that run's
-  // report as it is.
+  // It makes one run toward the caller's goal, from the calendar's steps.
   claim if are_in_order(dates, duration) { run.to_goal.calls.size == 1 }
   claim before run.to_goal(given, _, _, past) {
     last Calendar.new returned made
       and identical(given, Goal { ..goal, coarsest_steps: made.steps })
       and identical(past, earlier)
-  }
-
-  claim if succeeds { last run.to_goal returned found and identical(result, found) }
-  claim if fails OutOfBudget(failure) {
-    every run.to_goal failed problem { problem is OutOfBudget(found) and identical(failure, found) }
-  }
-
-  claim if fails NoVariance(failure) {
-    every run.to_goal failed problem { problem is NoVariance(found) and identical(failure, found) }
   }
 
   calendar = Calendar(duration, dates, goal.coarsest_steps)

@@ -1,5 +1,9 @@
 // Takes a run from its pilot samples, or from an earlier report, to its own report.
 
+import ./endings {
+  is_sound, is_underfunded, meets_goal, misses_goal, only_lacks_variance, paths_were_alike,
+  samples_in, top_up_cost,
+}
 import ./ladder { Grid, Ladder, NotFinite, Rung, Sample, draw_sample, one_path_for_each_grid }
 import ./likeness { Trail }
 import ./plan { Count, Goal, next_move }
@@ -52,25 +56,9 @@ pub fn to_goal<n>(
   earlier: Report? = none,
 ) -> Report {
   claim terminates
-  claim if succeeds {
-    is_within(result, goal.tolerance) and is_sound(result, goal, earlier)
-  }
-
-  claim if fails OutOfBudget { report } {
-    not is_within(report, goal.tolerance) and is_sound(report, goal, earlier)
-  }
-
-  claim if fails NoVariance { report } {
-    has_no_variance(report)
-      and is_within(report, goal.tolerance)
-      and is_sound(report, goal, earlier)
-  }
-
-  // A run whose samples all agreed only succeeds if its paths did too, in every run of its chain.
-  claim if succeeds and has_no_variance(result) { result.are_paths_alike }
-  claim if succeeds { remembers_variation<n>(result, earlier) }
-  claim if fails OutOfBudget { report } { remembers_variation<n>(report, earlier) }
-  claim if fails NoVariance { report } { not report.are_paths_alike }
+  claim if succeeds { meets_goal<n>(result, goal, earlier) }
+  claim if fails OutOfBudget { report } { misses_goal<n>(report, goal, earlier) }
+  claim if fails NoVariance { report } { only_lacks_variance(report, goal, earlier) }
 
   // Any other earlier report panics, even if the budget is too small.
   claim if earlier is some(report) {
@@ -271,72 +259,7 @@ spec fn is_latest_summary<n>(report: Report) -> Bool {
   last summarize<n> returned found and identical(report, found)
 }
 
-pub spec fn is_within(report: Report, tolerance: F64) -> Bool {
-  report.sampling_error <= tolerance / 2.0.sqrt() and report.bias <= tolerance / 2.0.sqrt()
-}
-
-pub spec fn has_no_variance(report: Report) -> Bool {
-  every level in report.levels { level.variance == 0.0 }
-}
-
-// Any two samples that were drawn for the same level reached each date in the same state, and ended
-// in the same state.
-pub spec fn paths_were_alike<n>() -> Bool {
-  every draw_sample<n>(grid, trail, _) returned sample {
-    every draw_sample<n>(other_grid, other_trail, _) returned other {
-      grid != other_grid or sample.end == other.end and trail == other_trail
-    }
-  }
-}
-
-// A report only says that its paths were alike if this run's were, and any earlier report says so.
-spec fn remembers_variation<n>(report: Report, earlier: Report?) -> Bool {
-  if report.are_paths_alike {
-    paths_were_alike<n>() and if earlier is some(given) { given.are_paths_alike }
-  }
-}
-
-// The budget won't pay for the first three pilots, or for the earlier steps and what it takes to
-// bring the earlier levels up to this goal's pilot.
-pub spec fn is_underfunded(goal: Goal, coarsest_steps: Int, earlier: Report?) -> Bool {
-  match earlier {
-    some(report) => goal.budget < report.steps + top_up_cost(report.levels, goal.pilot_samples)
-    none => goal.budget < 10 * coarsest_steps * goal.pilot_samples
-  }
-}
-
-spec fn top_up_cost(levels: [Level], pilot_samples: Int) -> Int {
-  levels.sum(level => max(pilot_samples - level.samples, 0) * level.steps_per_sample)
-}
-
-// What holds of every report, however its run ended.
-pub spec fn is_sound(report: Report, goal: Goal, earlier: Report?) -> Bool {
-  accounts_for(report, goal.budget, earlier)
-    and (if earlier is some(given) { builds_on(report, given) })
-    and report.estimate.is_finite()
-    and every level in report.levels { level.samples >= goal.pilot_samples }
-}
-
-// The table counts every sample, earlier or newly drawn, and their steps fit the budget.
-spec fn accounts_for(report: Report, budget: Int, earlier: Report?) -> Bool {
-  samples_in(earlier) + draw_sample.calls.size == report.levels.sum(level => level.samples)
-    and report.steps == report.levels.sum(level => level.samples * level.steps_per_sample)
-    and report.steps <= budget
-}
-
-spec fn samples_in(earlier: Report?) -> Int {
-  if earlier is some(report) { report.levels.sum(level => level.samples) } else { 0 }
-}
-
-// Each earlier level is still in the table, with the same steps and at least as many samples.
-spec fn builds_on(report: Report, earlier: Report) -> Bool {
-  earlier.levels.size <= report.levels.size and every i, level in earlier.levels {
-    report.levels[i].steps_per_sample == level.steps_per_sample
-      and report.levels[i].samples >= level.samples
-  }
-}
-
-// The same, of a run that's under way.
+// Each earlier level is still on the ladder, with the same steps and at least as many samples.
 spec fn holds_levels_of<n>(ladder: Ladder<n>, earlier: Report) -> Bool {
   earlier.levels.size <= ladder.rungs.size and every i, level in earlier.levels {
     ladder.rungs[i].cost == level.steps_per_sample

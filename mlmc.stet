@@ -12,6 +12,7 @@ import ./src/calendar { Calendar, are_in_order, is_first_bad_date }
 import ./src/endings {
   hands_on_no_variance, hands_on_out_of_budget, hands_on_success, is_underfunded,
 }
+import ./src/grid
 import ./src/ladder
 import ./src/paths { draws }
 import ./src/plan
@@ -22,7 +23,7 @@ import ./src/samples { is_dated_sample, is_sample }
 pub type Goal = plan.Goal
 pub type Tolerance = plan.Tolerance
 pub type PilotSamples = plan.PilotSamples
-pub type Steps = ladder.Steps
+pub type Steps = grid.Steps
 pub type WeakOrder = report.WeakOrder
 
 pub type Report = report.Report

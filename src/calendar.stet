@@ -1,6 +1,6 @@
 // The dates that paths stop on, and how the time between them is cut into steps.
 
-import ./ladder { Steps }
+import ./grid { Steps }
 
 // A step may be this much too long, so that a date's rounding doesn't add a step.
 const leeway = 1.0 + 1e-9

@@ -3,7 +3,7 @@
 // It works on the larger of the two errors, a little at a time. So a budget that runs out hasn't
 // all gone on a precise mean of paths that are too coarse.
 
-import ./ladder { Steps }
+import ./grid { Steps }
 import ./report { Level, Report, WeakOrder, correction_per_bias }
 
 // Below this, a variance that mattered could underflow to zero, and pass for certainty.

@@ -1,7 +1,8 @@
 // Works out the estimate and its two errors from the samples so far.
 
 import unicode
-import ./ladder { Ladder, Rung, Steps }
+import ./grid { Steps }
+import ./ladder { Ladder, Rung }
 import ./moments { Moments }
 
 // Bias is taken to shrink as the step size to this power. For Euler's method that's 1 at best, and

@@ -4,7 +4,8 @@ import ./endings {
   is_sound, is_underfunded, meets_goal, misses_goal, only_lacks_variance, paths_were_alike,
   samples_in, top_up_cost,
 }
-import ./ladder { Grid, Ladder, NotFinite, Rung, Sample, draw_sample, one_path_for_each_grid }
+import ./grid { Grid }
+import ./ladder { Ladder, NotFinite, Rung, Sample, draw_sample, one_path_for_each_grid }
 import ./likeness { Trail }
 import ./plan { Count, Goal, next_move }
 import ./report { Level, Report, is_possible, ladder_from, overflowing_level, summarize }

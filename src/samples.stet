@@ -5,7 +5,8 @@ import ./dated
 import ./euler {
   coarse_path_end, coarse_reached, has_draws_for, is_trail, origin, path_end, reached, undated,
 }
-import ./ladder { Grid, Sample }
+import ./grid { Grid }
+import ./ladder { Sample }
 import ./paths { Matrix, Pair }
 
 // A run with no dates has this to itself, since walking an empty calendar would make its short

@@ -5,6 +5,9 @@ import ./grid { Steps }
 import ./ladder { Ladder, Rung }
 import ./moments { Moments }
 
+// A run starts with level 0 and the two corrections that it takes to estimate the bias.
+pub const first_levels = 3
+
 // Bias is taken to shrink as the step size to this power. For Euler's method that's 1 at best, and
 // assuming more would understate the bias.
 pub type WeakOrder = F64 where 0.0 < it <= 1.0
@@ -34,7 +37,7 @@ pub data Report {
 }
 
 pub fn summarize<n>(ladder: Ladder<n>, weak_order: WeakOrder) -> Report {
-  require ladder.rungs.size >= 3
+  require ladder.rungs.size >= first_levels
 
   claim result.steps == ladder.steps and result.are_paths_alike == ladder.are_paths_alike()
   claim result.steps == result.levels.sum(level => level.samples * level.steps_per_sample)
@@ -117,7 +120,7 @@ pub fn overflowing_level(levels: [Level]) -> Int? {
 pub fn Report.has_possible_table(self) -> Bool {
   claim if result { is_possible(self) }
 
-  if @levels.size < 3 or overflowing_level(@levels) is not none { return false }
+  if @levels.size < first_levels or overflowing_level(@levels) is not none { return false }
 
   var steps = i128(0)
   for i, level in @levels {
@@ -172,7 +175,7 @@ fn sampling_error(levels: [Level]) -> F64 {
 // geometric series. One correction can be near zero by chance, so the last two each give a figure,
 // and the larger is used.
 fn finest_bias(levels: [Level], weak_order: WeakOrder) -> F64 {
-  require levels.size >= 3
+  require levels.size >= first_levels
 
   ratio = correction_per_bias(weak_order)
   previous = levels[levels.size - 2].mean.abs()

@@ -8,12 +8,11 @@ import ./grid { Grid }
 import ./ladder { Ladder, NotFinite, Rung, Sample, draw_sample, one_path_for_each_grid }
 import ./likeness { Trail }
 import ./plan { Count, Goal, next_move }
-import ./report { Level, Report, is_possible, ladder_from, overflowing_level, summarize }
+import ./report {
+  Level, Report, first_levels, is_possible, ladder_from, overflowing_level, summarize,
+}
 
-// A run starts with level 0 and the two corrections that it takes to estimate the bias.
-const first_levels = 3
-
-// One sample of each of those levels costs this many times the coarsest path's steps.
+// One sample of each of the first levels costs this many times the coarsest path's steps.
 const first_levels_cost = 1 + 3 + 6
 
 // The budget can't pay for the pilot samples and any earlier steps, so nothing was simulated.

@@ -3,7 +3,7 @@
 import mlmc { Goal, OutOfBudget, Report }
 import random
 
-// The right to buy a share for 100 in a year. It's worth 100 now, grows by 5% and wobbles by 20%.
+// The right to buy a stock for 100 in a year. It's worth 100 now, grows by 5% and wobbles by 20%.
 fn option_price(edit rng: random.Rng) -> Report {
   discount = (-0.05).exp()
   mlmc.estimate(

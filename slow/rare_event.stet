@@ -2,11 +2,11 @@
 // zero.
 
 import mlmc { Goal }
-import ../test/support/trials { aiming_at, d2, is_honest, normal_cdf, share }
+import ../test/support/trials { Trial, aiming_at, d2, normal_cdf, stock }
 
 fn unlikely_outcome() -> Bool {
-  is_honest("a 1% chance", normal_cdf(d2(164.0)), aiming_at(0.0003), (goal, edit rng) => {
-    share(x => if x > 164.0 { 1.0 } else { 0.0 }, goal, edit rng)
+  Trial.honest.passes("a 1% chance", normal_cdf(d2(164.0)), aiming_at(0.0003), (goal, edit rng) => {
+    stock(x => if x > 164.0 { 1.0 } else { 0.0 }, goal, edit rng)
   })
 }
 

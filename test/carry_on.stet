@@ -2,20 +2,18 @@
 // Then carries on from a pilot that was far larger than the new goal needs.
 
 import mlmc { Goal, OutOfBudget, Report }
-import parallel
 import random
-import ./support/trials { root_mean_square, share, slack }
+import ./support/trials { Trial, stock }
 
 const goal = Goal { tolerance: 0.05, budget: 100_000_000 }
 
 fn price(given: Goal, edit rng: random.Rng, earlier: Report? = none) -> Report {
-  share(x => (-0.05).exp() * max(x - 100.0, 0.0), given, edit rng, earlier)
+  stock(x => (-0.05).exp() * max(x - 100.0, 0.0), given, edit rng, earlier)
 }
 
-fn in_two_runs(seed: Int) -> Report {
-  var rng = random.new(seed)
-  _ = price(Goal { ..goal, budget: 300_000 }, edit rng) catch OutOfBudget(failure) {
-    return price(goal, edit rng, failure.report)
+fn in_two_runs(given: Goal, edit rng: random.Rng) -> Report {
+  _ = price(Goal { ..given, budget: 300_000 }, edit rng) catch OutOfBudget(failure) {
+    return price(given, edit rng, failure.report)
   }
 
   panic("the small budget didn't run out")
@@ -57,12 +55,9 @@ fn is_thrifty_after_a_large_pilot() -> Bool {
 }
 
 fn main() -> u8 {
-  reports = parallel.filled_by(100, in_two_runs)
-  actual = root_mean_square(reports, report => report.estimate - 10.4506)
-  reported = root_mean_square(reports, report => report.total_error())
+  reports = Trial.carried_on.reports(goal, in_two_runs)
+  is_accurate = Trial.carried_on.accepts("an option in two runs", 10.4506, goal, reports)
   steps = reports.sum(report => report.steps) / reports.size
-  Console.print("off by {actual.to_fixed(4)}, reported {reported.to_fixed(4)}, in {steps} steps")
-  is_accurate = actual < 0.06 and actual <= reported * slack
   is_thrifty = steps < 1_250_000 and reports.all(needs_no_more)
   if is_accurate and is_thrifty and is_thrifty_after_a_large_pilot() { 0 } else { 1 }
 }

@@ -1,28 +1,10 @@
 // Finds chances that the default steps get wrong with no sign, by README.md's remedies. Each is
 // found with 20 seeds, and every run has to succeed.
 
-import mlmc { Goal, Report, Steps, TimeSpan }
-import parallel
-import random { Rng }
-import ./support/trials { normal_cdf, root_mean_square }
+import mlmc { Goal, Steps, TimeSpan }
+import ./support/trials { Trial, normal_cdf }
 
 const budget = 100_000_000
-
-fn is_off_by_under<E>(
-  limit: F64,
-  name: Str,
-  exact: F64,
-  solve: pure fn(edit Rng) -> Report fails E,
-) -> Bool fails E {
-  reports = parallel.filled_by(20, seed => {
-    var rng = random.new(seed)
-    solve(edit rng)
-  })
-
-  actual = root_mean_square(reports, report => report.estimate - exact)
-  Console.print("{name}: off by {actual.to_fixed(4)}, from {exact.to_fixed(4)}")
-  actual < limit
-}
 
 // This is README.md's rule.
 fn steps_for(duration: F64, slope: F64) -> Steps {
@@ -32,9 +14,9 @@ fn steps_for(duration: F64, slope: F64) -> Steps {
 // An interest rate is pulled toward 3%, and its deviation tends to 1%. This finds the chance that
 // it ends over 4%.
 fn rate_is_found(duration: TimeSpan, pull: F64) -> Bool {
-  goal = Goal { tolerance: 0.01, budget, coarsest_steps: steps_for(duration, pull) }
+  remedy = Goal { tolerance: 0.01, budget, coarsest_steps: steps_for(duration, pull) }
   exact = normal_cdf(-1.0 / (1.0 - (-2.0 * pull * duration).exp()).sqrt())
-  is_off_by_under(0.012, "a pull of {pull} for {duration} years", exact, (edit rng) => {
+  Trial.brief.passes("a pull of {pull} for {duration} years", exact, remedy, (goal, edit rng) => {
     mlmc.estimate(
       start: 0.03,
       duration: duration,
@@ -49,14 +31,15 @@ fn rate_is_found(duration: TimeSpan, pull: F64) -> Bool {
 
 // Paths of 16 steps or fewer seldom grow this far.
 fn growth_is_found() -> Bool {
-  is_off_by_under(0.025, "growth past 2.7", 0.7994, (edit rng) => {
+  remedy = Goal { tolerance: 0.02, budget, coarsest_steps: 16 }
+  Trial.brief_and_loose.passes("growth past 2.7", 0.7994, remedy, (goal, edit rng) => {
     mlmc.estimate(
       start: 1.0,
       duration: 1.0,
       drift: (_, x) => x,
       noise: (_, x) => 0.008 * x,
       outcome: x => if x > 2.7 { 1.0 } else { 0.0 },
-      goal: Goal { tolerance: 0.02, budget, coarsest_steps: 16 },
+      goal: goal,
       normal: () => rng.normal(),
     )
   })

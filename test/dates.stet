@@ -1,9 +1,8 @@
 // Prices three options that depend on dates, with 100 seeds each. Every run has to succeed.
 
 import mlmc { Goal, Report }
-import parallel
 import random { Rng }
-import ./support/trials { root_mean_square, slack }
+import ./support/trials { Trial }
 
 fn call(price: F64) -> F64 { (-0.05).exp() * max(price - 100.0, 0.0) }
 
@@ -21,7 +20,7 @@ fn changing_volatility(goal: Goal, edit rng: Rng) -> Report {
   )
 }
 
-// A share, beside a second variable that starts at `first` and is updated at each month's end.
+// A stock, beside a second variable that starts at `first` and is updated at each month's end.
 fn monthly(
   first: F64,
   update: fn(F64, F64) -> F64,
@@ -64,28 +63,14 @@ fn barrier_carried_on(goal: Goal, edit rng: Rng) -> Report {
   barrier(goal, edit rng, rough)
 }
 
-// These options have little bias, and the bias figure is mostly the standard error that's added to
-// it. So the error made should lie between the sampling error and the total that are reported.
-fn is_accurate<E>(name: Str, exact: F64, solve: pure fn(Goal, edit Rng) -> Report fails E) -> Bool
-    fails E {
-  reports = parallel.filled_by(100, seed => {
-    var rng = random.new(seed)
-    solve(Goal { tolerance: 0.05, budget: 100_000_000 }, edit rng)
-  })
-
-  actual = root_mean_square(reports, report => report.estimate - exact)
-  sampling = root_mean_square(reports, report => report.sampling_error)
-  total = root_mean_square(reports, report => report.total_error())
-  Console.print("{name}: off by {actual.to_fixed(4)}, reported {total.to_fixed(4)}")
-  actual < 0.06 and sampling / slack <= actual <= total * slack
-}
-
 fn main() -> u8 {
+  trial = Trial.little_bias
+  goal = Goal { tolerance: 0.05, budget: 100_000_000 }
   verdicts = [
-    is_accurate("a volatility that changes", 11.5224, changing_volatility),
-    is_accurate("a monthly average", 5.9402, geometric_average),
-    is_accurate("a monthly barrier", 7.8309, (goal, edit rng) => barrier(goal, edit rng)),
-    is_accurate("that barrier, carried on", 7.8309, barrier_carried_on),
+    trial.passes("a volatility that changes", 11.5224, goal, changing_volatility),
+    trial.passes("a monthly average", 5.9402, goal, geometric_average),
+    trial.passes("a monthly barrier", 7.8309, goal, (given, edit rng) => barrier(given, edit rng)),
+    trial.passes("that barrier, carried on", 7.8309, goal, barrier_carried_on),
   ]
 
   if verdicts.has(false) { 1 } else { 0 }

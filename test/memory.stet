@@ -2,12 +2,12 @@
 
 import mlmc { Goal, Report }
 import random
-import ./support/trials { peak_memory, share }
+import ./support/trials { peak_memory, stock }
 
 // Each run has over ten million samples, or steps in a path, so keeping a byte for each would show.
 const allowed_growth = 2_000_000
 
-// A share's average price on some dates.
+// A stock's average price on some dates.
 fn average_on(dates: [F64], years: F64, goal: Goal, edit rng: random.Rng) -> Report {
   mlmc.estimate_system_with_dates(
     start: [100.0, 0.0],
@@ -46,11 +46,11 @@ fn is_lean_with_dates(goal: Goal, edit rng: random.Rng) -> Bool {
 fn main() -> u8 {
   var rng = random.new(1)
   small = Goal { tolerance: 100.0, budget: 1_000_000_000 }
-  _ = share(x => x, small, edit rng)
+  _ = stock(x => x, small, edit rng)
   before = peak_memory()
 
-  many = share(x => x, Goal { ..small, tolerance: 0.007 }, edit rng)
-  long = share(x => x, Goal { ..small, coarsest_steps: 3_000_000, pilot_samples: 2 }, edit rng)
+  many = stock(x => x, Goal { ..small, tolerance: 0.007 }, edit rng)
+  long = stock(x => x, Goal { ..small, coarsest_steps: 3_000_000, pilot_samples: 2 }, edit rng)
   samples = many.levels[0].samples
   steps = long.levels[2].steps_per_path
   growth = peak_memory() - before

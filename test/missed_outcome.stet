@@ -4,14 +4,14 @@
 import mlmc { Goal, NoVariance }
 import parallel
 import random
-import ./support/trials { share }
+import ./support/trials { stock }
 
 type Ending = saw_it | refused | wrong
 
 fn ending_of(run: Int) -> Ending {
   var rng = random.stream(1, run)
   goal = Goal { tolerance: 0.0001, budget: 100_000_000 }
-  report = share(x => if x > 200.0 { 1.0 } else { 0.0 }, goal, edit rng) catch failure {
+  report = stock(x => if x > 200.0 { 1.0 } else { 0.0 }, goal, edit rng) catch failure {
     return match failure {
       NoVariance { report } if report.estimate == 0.0 and report.steps == 40_000 => :refused
       else => :wrong

@@ -2,13 +2,13 @@
 // has a script of its own.
 
 import mlmc { Goal }
-import ./support/trials { aiming_at, d2, is_honest, normal_cdf, share }
+import ./support/trials { Trial, aiming_at, d2, normal_cdf, stock }
 
 // The default pilot usually misses this event. This one sees it about 100 times.
 fn rare_outcome() -> Bool {
   remedy = Goal { ..aiming_at(0.0001), pilot_samples: 220_000 }
-  is_honest("a chance of 0.00046", normal_cdf(d2(200.0)), remedy, (goal, edit rng) => {
-    share(x => if x > 200.0 { 1.0 } else { 0.0 }, goal, edit rng)
+  Trial.honest.passes("a chance of 0.00046", normal_cdf(d2(200.0)), remedy, (goal, edit rng) => {
+    stock(x => if x > 200.0 { 1.0 } else { 0.0 }, goal, edit rng)
   })
 }
 

@@ -3,12 +3,12 @@
 
 import math { tau }
 import mlmc { Goal }
-import ./support/trials { aiming_at, is_honest }
+import ./support/trials { Trial, aiming_at }
 
 // Euler's method is only stable here with steps shorter than 2.
 fn unstable_steps() -> Bool {
   remedy = Goal { ..aiming_at(0.02), coarsest_steps: 64 }
-  is_honest("a long pull toward zero", 0.5, remedy, (goal, edit rng) => {
+  Trial.honest.passes("a long pull toward zero", 0.5, remedy, (goal, edit rng) => {
     mlmc.estimate(2.0, 20.0, (_, x) => -x, (_, _) => 1.0, x => x * x, goal, () => rng.normal())
   })
 }
@@ -16,7 +16,7 @@ fn unstable_steps() -> Bool {
 // By default, every step of the first three levels starts on a crest, and a run is off by 16.
 fn fast_change() -> Bool {
   remedy = Goal { ..aiming_at(0.01), coarsest_steps: 128 }
-  is_honest("sixteen waves of drift", 0.0, remedy, (goal, edit rng) => {
+  Trial.honest.passes("sixteen waves of drift", 0.0, remedy, (goal, edit rng) => {
     mlmc.estimate(
       0.0,
       16.0,
@@ -33,7 +33,7 @@ fn fast_change() -> Bool {
 // than is reported.
 fn heavy_tail() -> Bool {
   remedy = Goal { ..aiming_at(0.13), pilot_samples: 30_000 }
-  is_honest("a heavy tail", 1.0.exp(), remedy, (goal, edit rng) => {
+  Trial.honest.passes("a heavy tail", 1.0.exp(), remedy, (goal, edit rng) => {
     mlmc.estimate(1.0, 1.0, (_, _) => 0.0, (_, x) => x, x => x * x, goal, () => rng.normal())
   })
 }
@@ -42,7 +42,7 @@ fn heavy_tail() -> Bool {
 // default, the error is over twice what's reported.
 fn slow_convergence() -> Bool {
   remedy = Goal { ..aiming_at(0.06), weak_order: 0.5 }
-  is_honest("a drift with a spike", 1.0, remedy, (goal, edit rng) => {
+  Trial.honest.passes("a drift with a spike", 1.0, remedy, (goal, edit rng) => {
     mlmc.estimate(
       0.0,
       1.0,

@@ -1,10 +1,34 @@
-// Finds chances that the default steps get wrong with no sign, by README.md's remedies. Each is
-// found with 20 seeds, and every run has to succeed.
+// Tries README.md's remedy of raising `coarsest_steps`, on problems that the default gets wrong.
 
+import math { tau }
 import mlmc { Goal, Steps, TimeSpan }
-import ./support/trials { Trial, normal_cdf }
+import ./support/trials { Trial, aiming_at, normal_cdf }
 
 const budget = 100_000_000
+
+// Euler's method is only stable here with steps shorter than 2.
+fn unstable_steps() -> Bool {
+  remedy = Goal { ..aiming_at(0.02), coarsest_steps: 64 }
+  Trial.honest.passes("a long pull toward zero", 0.5, remedy, (goal, edit rng) => {
+    mlmc.estimate(2.0, 20.0, (_, x) => -x, (_, _) => 1.0, x => x * x, goal, () => rng.normal())
+  })
+}
+
+// By default, every step of the first three levels starts on a crest, and a run is off by 16.
+fn fast_change() -> Bool {
+  remedy = Goal { ..aiming_at(0.01), coarsest_steps: 128 }
+  Trial.honest.passes("sixteen waves of drift", 0.0, remedy, (goal, edit rng) => {
+    mlmc.estimate(
+      0.0,
+      16.0,
+      (t, _) => (tau * t).cos(),
+      (_, _) => 0.1,
+      x => x,
+      goal,
+      () => rng.normal(),
+    )
+  })
+}
 
 // This is README.md's rule.
 fn steps_for(duration: F64, slope: F64) -> Steps {
@@ -48,9 +72,8 @@ fn growth_is_found() -> Bool {
 fn main() -> u8 {
   // The first is README.md's example, which has a noise of 0.02 and takes 240 steps.
   rates = [(30.0, 2.0), (30.0, 0.1), (1.0, 0.5), (5.0, 3.0), (0.25, 150.0), (100.0, 1.5)]
-  var verdicts = List<Bool>()
+  var verdicts: List<Bool> = [unstable_steps(), fast_change(), growth_is_found()]
   for (duration, pull) in rates { verdicts.push(rate_is_found(duration, pull)) }
 
-  verdicts.push(growth_is_found())
   if verdicts.has(false) { 1 } else { 0 }
 }
